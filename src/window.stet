@@ -1,0 +1,52 @@
+// The rolling fifteen-minute window. All power is in watts.
+
+pub const span = 15
+
+// What the building drew in each of the last fifteen minutes, oldest first.
+pub type Window { pub readonly draws: List<Int> }
+  claim @draws.size == span
+
+// The minutes before the replay count as drawing nothing.
+pub fn Window.new() -> Window {
+  claim every draw in result.draws { draw == 0 }
+
+  Window { draws: List.filled(span, 0) }
+}
+
+pub fn Window.push(edit self, draw: Int) {
+  claim @draws == (old @draws)[1..] + [draw]
+
+  _ = @draws.remove(0)
+  @draws.push(draw)
+}
+
+// The rolling demand. It's rounded up, so that rounding never hides that it's over a limit.
+pub fn Window.average(self) -> Int {
+  claim (result - 1) * 15 < @draws.sum() <= result * 15
+
+  @draws.sum().ceil_div(span)
+}
+
+// The most that the coming minute can draw, if the rolling demand is to stay within `limit`, and
+// each minute after it is still to have room for `reserve`. After an overload it can be negative.
+pub fn Window.allowance(self, limit: Int, reserve: Int) -> Int {
+  claim every ahead in 0..span { result <= @spare(ahead, limit, reserve) }
+  claim any ahead in 0..span { result == @spare(ahead, limit, reserve) }
+
+  var least = @spare(0, limit, reserve)
+  for ahead in 1..span {
+    invariant every done in 0..ahead { least <= @spare(done, limit, reserve) }
+    invariant any done in 0..ahead { least == @spare(done, limit, reserve) }
+
+    least = min(least, @spare(ahead, limit, reserve))
+  }
+
+  least
+}
+
+// What's left for the coming minute in the window that ends `ahead` minutes after it.
+fn Window.spare(self, ahead: Int, limit: Int, reserve: Int) -> Int {
+  require 0 <= ahead < span
+
+  span * limit - @draws[ahead + 1..].sum() - ahead * reserve
+}
