@@ -1,0 +1,140 @@
+// The demand limiter, which decides each minute which loads are off. All power is in watts, and a
+// load is named by its position in the list of loads.
+import ./loads { Kilowatts, Load }
+import ./window { Window }
+
+// `since` is the minute in which the load was last switched, or -1 if it never has been.
+pub data Switch { is_off: Bool = false, since: Int = -1 }
+
+// A shed, with its reason: the building would have drawn `draw`, which is more than `allowed`.
+pub data Event { load: Size, draw: Int, allowed: Int }
+
+pub type Limiter {
+  pub readonly loads: List<Load>,
+  pub readonly limit: Int,
+  pub readonly reserve: Int,
+  pub readonly switches: List<Switch>,
+  pub readonly window: Window,
+  pub readonly now: Size = 0,  // The minute that the next step will decide.
+}
+  claim @switches.size == @loads.size
+
+  // A critical load is never off.
+  claim every i, load in @loads {
+    if load.is_critical { not @switches[i].is_off }
+  }
+
+  // While a load is off, so is every sheddable load of lower priority.
+  claim every i, load in @loads {
+    every j, other in @loads {
+      if @switches[i].is_off and not other.is_critical and other.priority < load.priority {
+        @switches[j].is_off
+      }
+    }
+  }
+
+pub fn Limiter.new(take loads: List<Load>, limit: Kilowatts) -> Limiter {
+  claim result.loads == old loads and result.limit == limit.units
+  claim every switch in result.switches { not switch.is_off }
+
+  reserve = reserve_for(loads, limit)
+  switches = List.filled(loads.size, Switch {})
+  Limiter { loads, limit: limit.units, reserve, switches, window: Window.new() }
+}
+
+// The power that's kept free for each coming minute. A limiter that let a burst fill the window
+// would have to shed everything to make up for it, and might still have no room for the critical
+// loads. So it keeps 90% of the limit, or the critical loads' ratings if they need more of it.
+fn reserve_for(loads: [Load], limit: Kilowatts) -> Int {
+  critical = loads.sum(load => if load.is_critical { load.rating.units } else { 0 })
+  critical.clamp(limit.units * 9 / 10, limit.units)
+}
+
+// Decides one minute, in which each load asks for its entry in `demands`.
+pub fn Limiter.step(edit self, demands: [Int]) -> List<Event> {
+  require demands.size == @loads.size
+  claim @loads == old @loads and @limit == old @limit and @now == old @now + 1
+
+  // The window records what the loads that are left on really draw.
+  claim @window.draws == (old @window.draws)[1..] + [served(@switches, demands)]
+
+  // The rolling demand is over the limit only while every sheddable load is off.
+  claim if @window.draws.sum() > 15 * @limit { @is_all_shed() }
+
+  allowance = @window.allowance(@limit, @reserve)
+  events = @shed_down_to(allowance, demands)
+  @window.push(@draw(demands))
+  @now += 1
+  events
+}
+
+fn Limiter.draw(self, demands: [Int]) -> Int {
+  require demands.size == @switches.size
+  claim result == served(@switches, demands)
+
+  var total = 0
+  for i, demand in demands {
+    invariant total == range_list(0, i).sum(done => share(@switches, demands, done))
+
+    if not @switches[i].is_off { total += demand }
+  }
+
+  total
+}
+
+fn Limiter.shed_down_to(edit self, allowed: Int, demands: [Int]) -> List<Event> {
+  require demands.size == @loads.size
+  claim identical(self, Limiter { ..old self, switches: @switches })
+  claim served(@switches, demands) <= allowed or @is_all_shed()
+
+  var events = List<Event>()
+  loop {
+    draw = @draw(demands)
+    if draw <= allowed { return events }
+    load = @next_to_shed() else return events
+    @switches[load] = Switch { is_off: true, since: @now }
+    events.push(Event { load, draw, allowed })
+  }
+}
+
+// The running sheddable load of lowest priority. Equals take turns: the one that has been on
+// longest goes first.
+fn Limiter.next_to_shed(self) -> Size? {
+  claim if result is none { @is_all_shed() }
+  claim if result is some(chosen) {
+    chosen < @loads.size and @can_shed(chosen) and every i, load in @loads {
+      if @can_shed(i) { @loads[chosen].priority <= load.priority }
+    }
+  }
+
+  var running = List<Size>()
+  for i in 0..@loads.size {
+    invariant every found in running { found < i and @can_shed(found) }
+    invariant every done in 0..i {
+      if @can_shed(done) { running.has(done) }
+    }
+
+    if @can_shed(i) { running.push(i) }
+  }
+
+  running.min_by(i => (@loads[i].priority, @switches[i].since))
+}
+
+fn Limiter.can_shed(self, load: Size) -> Bool {
+  require load < @loads.size
+
+  not @loads[load].is_critical and not @switches[load].is_off
+}
+
+pub spec fn Limiter.is_all_shed(self) -> Bool {
+  every i, load in @loads { load.is_critical or @switches[i].is_off }
+}
+
+// What the loads that are on draw between them.
+pub spec fn served(switches: [Switch], demands: [Int]) -> Int {
+  range_list(0, demands.size).sum(i => share(switches, demands, i))
+}
+
+spec fn share(switches: [Switch], demands: [Int], i: Int) -> Int {
+  if switches.get(i) is some(switch) and not switch.is_off { demands.get(i) else 0 } else { 0 }
+}

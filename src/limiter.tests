@@ -1,0 +1,59 @@
+import ./loads { Minutes }
+
+fn sheddable(priority: Int, min_off: Minutes = 0) -> Load {
+  Load { name: "load", rating: 1, priority, min_off, is_critical: false }
+}
+
+fn critical(rating: Kilowatts) -> Load {
+  Load { name: "critical", rating, priority: 0, min_off: 0, is_critical: true }
+}
+
+// Runs some minutes with the same demands, and lists what was switched, as in "3: shed 0".
+fn Limiter.run(edit self, minutes: Int, demands: [Int]) -> List<Text> {
+  var lines = List<Text>()
+  for _ in 0..minutes {
+    now = @now
+    for event in @step(demands) { lines.push("{now}: shed {event.load}") }
+  }
+
+  lines
+}
+
+test "a building that stays at its limit is left alone" {
+  var limiter = Limiter.new([sheddable(1), critical(0.05)], 0.1)
+  expect limiter.run(60, [50, 50]).is_empty()
+  expect limiter.window.average() == 100
+}
+
+test "a short burst is ridden out, and a longer one isn't" {
+  var limiter = Limiter.new([sheddable(1)], 0.1)
+
+  // Five minutes at 120, and ten at the reserve of 90, average exactly 100.
+  expect limiter.run(6, [120]) == ["5: shed 0"]
+}
+
+test "loads are shed from the lowest priority up, and only until the rest fit" {
+  var limiter = Limiter.new([sheddable(3), sheddable(-1), sheddable(2)], 0.1)
+  expect limiter.step([100, 100, 200])
+    == [Event { load: 1, draw: 400, allowed: 240 }, Event { load: 2, draw: 300, allowed: 240 }]
+}
+
+test "a load of lower priority is shed first even if it draws nothing" {
+  var limiter = Limiter.new([sheddable(2), sheddable(1)], 0.1)
+  expect limiter.run(1, [500, 0]) == ["0: shed 1", "0: shed 0"]
+}
+
+test "a critical load stays on, whatever its priority and its draw" {
+  var limiter = Limiter.new([critical(1), sheddable(5)], 0.1)
+  expect limiter.run(30, [1000, 10]) == ["0: shed 1"]
+  expect limiter.window.average() == 1000
+}
+
+test "room is kept for a critical load that hasn't started yet" {
+  var limiter = Limiter.new([critical(0.1), sheddable(1)], 0.1)
+  expect limiter.run(1, [0, 200]) == ["0: shed 1"]
+  for _ in 0..15 {
+    _ = limiter.step([100, 200])
+    expect limiter.window.average() <= 100
+  }
+}
