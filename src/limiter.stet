@@ -6,8 +6,11 @@ import ./window { Window }
 // `since` is the minute in which the load was last switched, or -1 if it never has been.
 pub data Switch { is_off: Bool = false, since: Int = -1 }
 
-// A shed, with its reason: the building would have drawn `draw`, which is more than `allowed`.
-pub data Event { load: Size, draw: Int, allowed: Int }
+pub type Change = shed | restore(minutes_off: Int)
+
+// A change, with its reason. `draw` is what the building draws with the load on, which is more than
+// `allowed` for a shed, and within it for a restore.
+pub data Event { load: Size, change: Change, draw: Int, allowed: Int }
 
 pub type Limiter {
   pub readonly loads: List<Load>,
@@ -61,8 +64,29 @@ pub fn Limiter.step(edit self, demands: [Int]) -> List<Event> {
   // The rolling demand is over the limit only while every sheddable load is off.
   claim if @window.draws.sum() > 15 * @limit { @is_all_shed() }
 
+  // A load's clock restarts when it's switched, and at no other time.
+  claim every i, switch in @switches {
+    switch.since
+      == if switch.is_off == (old @switches)[i].is_off {
+        (old @switches)[i].since
+      } else {
+        old @now
+      }
+  }
+
+  // A load that's shed stays off for at least its minimum off time.
+  claim every i, before in old @switches {
+    if before.is_off and old @now - before.since < @loads[i].min_off { @switches[i].is_off }
+  }
+
   allowance = @window.allowance(@limit, @reserve)
-  events = @shed_down_to(allowance, demands)
+  events = if @draw(demands) > allowance {
+    @shed_down_to(allowance, demands)
+  } else {
+    // A restore that took the draw over the limit would only be shed again a few minutes later.
+    @restore_up_to(min(allowance, @limit), demands)
+  }
+
   @window.push(@draw(demands))
   @now += 1
   events
@@ -86,6 +110,10 @@ fn Limiter.shed_down_to(edit self, allowed: Int, demands: [Int]) -> List<Event> 
   require demands.size == @loads.size
   claim identical(self, Limiter { ..old self, switches: @switches })
   claim served(@switches, demands) <= allowed or @is_all_shed()
+  claim every i, switch in @switches {
+    switch == (old @switches)[i]
+      or (not (old @switches)[i].is_off and switch == Switch { is_off: true, since: @now })
+  }
 
   var events = List<Event>()
   loop {
@@ -93,7 +121,7 @@ fn Limiter.shed_down_to(edit self, allowed: Int, demands: [Int]) -> List<Event> 
     if draw <= allowed { return events }
     load = @next_to_shed() else return events
     @switches[load] = Switch { is_off: true, since: @now }
-    events.push(Event { load, draw, allowed })
+    events.push(Event { load, change: :shed, draw, allowed })
   }
 }
 
@@ -107,16 +135,7 @@ fn Limiter.next_to_shed(self) -> Size? {
     }
   }
 
-  var running = List<Size>()
-  for i in 0..@loads.size {
-    invariant every found in running { found < i and @can_shed(found) }
-    invariant every done in 0..i {
-      if @can_shed(done) { running.has(done) }
-    }
-
-    if @can_shed(i) { running.push(i) }
-  }
-
+  running = @positions().filter(i => @can_shed(i))
   running.min_by(i => (@loads[i].priority, @switches[i].since))
 }
 
@@ -125,6 +144,54 @@ fn Limiter.can_shed(self, load: Size) -> Bool {
 
   not @loads[load].is_critical and not @switches[load].is_off
 }
+
+fn Limiter.restore_up_to(edit self, allowed: Int, demands: [Int]) -> List<Event> {
+  require demands.size == @loads.size
+  claim identical(self, Limiter { ..old self, switches: @switches })
+  claim served(@switches, demands) <= max(allowed, served(old @switches, demands))
+  claim every i, switch in @switches {
+    switch == (old @switches)[i]
+      or ((old self).has_rested(i) and switch == Switch { is_off: false, since: @now })
+  }
+
+  var events = List<Event>()
+  loop {
+    load = @next_to_restore(allowed - @draw(demands), demands) else return events
+    minutes_off = @now - @switches[load].since
+    @switches[load] = Switch { is_off: false, since: @now }
+    events.push(Event { load, change: :restore(minutes_off), draw: @draw(demands), allowed })
+  }
+}
+
+// A load that has rested and fits in `room`, from among the most important of those that are off.
+// Equals take turns: the one that has been off longest goes first.
+fn Limiter.next_to_restore(self, room: Int, demands: [Int]) -> Size? {
+  require demands.size == @loads.size
+  claim if result is some(chosen) {
+    chosen < @loads.size and @has_rested(chosen) and demands[chosen] <= room
+  }
+
+  claim if result is some(chosen) {
+    every i, load in @loads {
+      if @switches[i].is_off { load.priority <= @loads[chosen].priority }
+    }
+  }
+
+  off = @positions().filter(i => @switches[i].is_off)
+  top_priority = try off.map(i => @loads[i].priority).max()
+  off
+    .filter(i => @loads[i].priority == top_priority and @has_rested(i) and demands[i] <= room)
+    .min_by(i => @switches[i].since)
+}
+
+// Whether a load is off, and has been for its minimum off time.
+fn Limiter.has_rested(self, load: Size) -> Bool {
+  require load < @loads.size
+
+  @switches[load].is_off and @now - @switches[load].since >= @loads[load].min_off
+}
+
+fn Limiter.positions(self) -> List<Size> { List.filled_by(@loads.size, i => i) }
 
 pub spec fn Limiter.is_all_shed(self) -> Bool {
   every i, load in @loads { load.is_critical or @switches[i].is_off }

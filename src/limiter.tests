@@ -13,7 +13,10 @@ fn Limiter.run(edit self, minutes: Int, demands: [Int]) -> List<Text> {
   var lines = List<Text>()
   for _ in 0..minutes {
     now = @now
-    for event in @step(demands) { lines.push("{now}: shed {event.load}") }
+    for event in @step(demands) {
+      verb = if event.change is :shed { "shed" } else { "restore" }
+      lines.push("{now}: {verb} {event.load}")
+    }
   }
 
   lines
@@ -34,8 +37,10 @@ test "a short burst is ridden out, and a longer one isn't" {
 
 test "loads are shed from the lowest priority up, and only until the rest fit" {
   var limiter = Limiter.new([sheddable(3), sheddable(-1), sheddable(2)], 0.1)
-  expect limiter.step([100, 100, 200])
-    == [Event { load: 1, draw: 400, allowed: 240 }, Event { load: 2, draw: 300, allowed: 240 }]
+  expect limiter.step([100, 100, 200]) == [
+    Event { load: 1, change: :shed, draw: 400, allowed: 240 },
+    Event { load: 2, change: :shed, draw: 300, allowed: 240 },
+  ]
 }
 
 test "a load of lower priority is shed first even if it draws nothing" {
@@ -56,4 +61,52 @@ test "room is kept for a critical load that hasn't started yet" {
     _ = limiter.step([100, 200])
     expect limiter.window.average() <= 100
   }
+}
+
+test "a load comes back as soon as its minimum off time is up, and no sooner" {
+  min_off = each(1, 2, 15, 40)
+  var limiter = Limiter.new([sheddable(1, min_off)], 0.1)
+  expect limiter.run(1, [500]) == ["0: shed 0"]
+  expect limiter.run(60, [10]) == ["{min_off}: restore 0"]
+}
+
+test "a load with no minimum off time is off for the minute it's shed in" {
+  var limiter = Limiter.new([sheddable(1), sheddable(1)], 0.1)
+  expect limiter.run(1, [10, 500]) == ["0: shed 0", "0: shed 1"]
+  expect limiter.step([10, 500]) == [Event { load: 0, change: :restore(1), draw: 10, allowed: 100 }]
+}
+
+test "the longest minimum off time doesn't overflow" {
+  var limiter = Limiter.new([sheddable(1, Int.max_value())], 0.1)
+  expect limiter.run(9, [120]) == ["5: shed 0"]
+  expect limiter.run(60, [0]).is_empty()
+}
+
+test "a load isn't restored until it fits under the limit" {
+  var limiter = Limiter.new([sheddable(1)], 0.1)
+  expect limiter.run(1, [500]) == ["0: shed 0"]
+  expect limiter.run(30, [101]).is_empty()
+  expect limiter.run(1, [100]) == ["31: restore 0"]
+}
+
+test "a load waits for a more important one to be restored" {
+  var limiter = Limiter.new([sheddable(1), sheddable(2, 20)], 0.1)
+  expect limiter.run(1, [10, 500]) == ["0: shed 0", "0: shed 1"]
+  expect limiter.run(30, [10, 10]) == ["20: restore 1", "20: restore 0"]
+}
+
+test "loads of equal priority take turns to be shed" {
+  var limiter = Limiter.new([sheddable(1), sheddable(1)], 0.1)
+  expect limiter.run(3, [90, 90]) == ["1: shed 0"]
+  expect limiter.run(20, [10, 10]) == ["3: restore 0"]
+  expect limiter.run(3, [90, 90]) == ["24: shed 1"]
+}
+
+test "the load of equal priority that has been off longest is restored first" {
+  var limiter = Limiter.new([sheddable(1), sheddable(1)], 0.1)
+  expect limiter.run(1, [500, 0]) == ["0: shed 0"]
+  expect limiter.run(1, [0, 0]) == ["1: restore 0"]
+  expect limiter.run(1, [10, 500]) == ["2: shed 1"]
+  expect limiter.run(1, [500, 500]) == ["3: shed 0"]
+  expect limiter.run(1, [60, 60]) == ["4: restore 1"]
 }
