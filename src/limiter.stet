@@ -79,6 +79,14 @@ pub fn Limiter.step(edit self, demands: [Int]) -> List<Event> {
     if before.is_off and old @now - before.since < @loads[i].min_off { @switches[i].is_off }
   }
 
+  // Each load that's switched has one event, which says which way, and no other load has any.
+  claim reports(result, old @switches, @switches)
+
+  // A load is shed only if the window couldn't take the draw with that load on.
+  claim every event in result {
+    if event.change is :shed { event.draw > (old @window).allowance(@limit, @reserve) }
+  }
+
   allowance = @window.allowance(@limit, @reserve)
   events = if @draw(demands) > allowance {
     @shed_down_to(allowance, demands)
@@ -115,8 +123,13 @@ fn Limiter.shed_down_to(edit self, allowed: Int, demands: [Int]) -> List<Event> 
       or (not (old @switches)[i].is_off and switch == Switch { is_off: true, since: @now })
   }
 
+  claim reports(result, old @switches, @switches)
+  claim every event in result { event.draw > allowed }
+
   var events = List<Event>()
   loop {
+    invariant reports(events, old @switches, @switches)
+
     draw = @draw(demands)
     if draw <= allowed { return events }
     load = @next_to_shed() else return events
@@ -154,8 +167,13 @@ fn Limiter.restore_up_to(edit self, allowed: Int, demands: [Int]) -> List<Event>
       or ((old self).has_rested(i) and switch == Switch { is_off: false, since: @now })
   }
 
+  claim reports(result, old @switches, @switches)
+  claim every event in result { event.change is :restore(_) }
+
   var events = List<Event>()
   loop {
+    invariant reports(events, old @switches, @switches)
+
     load = @next_to_restore(allowed - @draw(demands), demands) else return events
     minutes_off = @now - @switches[load].since
     @switches[load] = Switch { is_off: false, since: @now }
@@ -195,6 +213,18 @@ fn Limiter.positions(self) -> List<Size> { List.filled_by(@loads.size, i => i) }
 
 pub spec fn Limiter.is_all_shed(self) -> Bool {
   every i, load in @loads { load.is_critical or @switches[i].is_off }
+}
+
+// Whether `events` tells of just the changes from `before` to `after`, once each.
+pub spec fn reports(events: [Event], before: [Switch], after: [Switch]) -> Bool {
+  before.size == after.size
+    and (every event in events {
+      event.load < after.size and (event.change is :shed) == after[event.load].is_off
+    })
+    and (every i, switch in after {
+      events.count(event => event.load == i)
+        == if switch.is_off == before[i].is_off { 0 } else { 1 }
+    })
 }
 
 // What the loads that are on draw between them.
