@@ -21,6 +21,7 @@ pub type Limiter {
   pub readonly now: Size = 0,  // The minute that the next step will decide.
 }
   claim @switches.size == @loads.size
+  claim min(critical_total(@loads, ratings(@loads)), @limit) <= @reserve <= @limit
 
   // A critical load is never off.
   claim every i, load in @loads {
@@ -39,6 +40,7 @@ pub type Limiter {
 pub fn Limiter.new(take loads: List<Load>, limit: Kilowatts) -> Limiter {
   claim result.loads == old loads and result.limit == limit.units
   claim every switch in result.switches { not switch.is_off }
+  claim result.has_room()
 
   reserve = reserve_for(loads, limit)
   switches = List.filled(loads.size, Switch {})
@@ -63,6 +65,11 @@ pub fn Limiter.step(edit self, demands: [Int]) -> List<Event> {
 
   // The rolling demand is over the limit only while every sheddable load is off.
   claim if @window.draws.sum() > 15 * @limit { @is_all_shed() }
+
+  // As long as the critical loads alone have stayed within the limit, so has the rolling demand.
+  claim if (old self).has_room() and is_manageable(@loads, demands, @limit) {
+    @has_room() and @window.draws.sum() <= 15 * @limit
+  }
 
   // A load's clock restarts when it's switched, and at no other time.
   claim every i, switch in @switches {
@@ -95,7 +102,18 @@ pub fn Limiter.step(edit self, demands: [Int]) -> List<Event> {
     @restore_up_to(min(allowance, @limit), demands)
   }
 
-  @window.push(@draw(demands))
+  draw = @draw(demands)
+  prove draw <= allowance or @is_all_shed()
+  prove if @is_all_shed() and is_manageable(@loads, demands, @limit) { draw <= @reserve } by {
+    critical_loads_fit(self, demands)
+  }
+
+  spec earlier = @window
+  @window.push(draw)
+  prove if draw <= allowance { @has_room() and @window.draws.sum() <= 15 * @limit } by {
+    window.keeps_room(earlier, @window, draw, @limit, @reserve)
+  }
+
   @now += 1
   events
 }
@@ -215,6 +233,21 @@ pub spec fn Limiter.is_all_shed(self) -> Bool {
   every i, load in @loads { load.is_critical or @switches[i].is_off }
 }
 
+pub spec fn Limiter.has_room(self) -> Bool { @window.has_room(@limit, @reserve) }
+
+// Whether each load asks for no more than its rating, and the critical ones alone fit the limit.
+pub spec fn is_manageable(loads: [Load], demands: [Int], limit: Int) -> Bool {
+  demands.size == loads.size
+    and (every i, load in loads { demands[i] <= load.rating.units })
+    and critical_total(loads, demands) <= limit
+}
+
+spec fn critical_total(loads: [Load], powers: [Int]) -> Int {
+  range_list(0, loads.size).sum(i => if loads[i].is_critical { powers.get(i) else 0 } else { 0 })
+}
+
+spec fn ratings(loads: [Load]) -> [Int] { loads.map(load => load.rating.units) }
+
 // Whether `events` tells of just the changes from `before` to `after`, once each.
 pub spec fn reports(events: [Event], before: [Switch], after: [Switch]) -> Bool {
   before.size == after.size
@@ -234,4 +267,14 @@ pub spec fn served(switches: [Switch], demands: [Int]) -> Int {
 
 spec fn share(switches: [Switch], demands: [Int], i: Int) -> Int {
   if switches.get(i) is some(switch) and not switch.is_off { demands.get(i) else 0 } else { 0 }
+}
+
+// With every sheddable load off, what's left fits in the reserve.
+proof fn critical_loads_fit(limiter: Limiter, demands: [Int]) {
+  require limiter.is_all_shed(), is_manageable(limiter.loads, demands, limiter.limit)
+  claim served(limiter.switches, demands) <= limiter.reserve
+
+  prove served(limiter.switches, demands) == critical_total(limiter.loads, demands)
+  prove critical_total(limiter.loads, demands)
+    <= critical_total(limiter.loads, ratings(limiter.loads))
 }

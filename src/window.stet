@@ -32,6 +32,7 @@ pub fn Window.average(self) -> Int {
 pub fn Window.allowance(self, limit: Int, reserve: Int) -> Int {
   claim every ahead in 0..span { result <= @spare(ahead, limit, reserve) }
   claim any ahead in 0..span { result == @spare(ahead, limit, reserve) }
+  claim if @has_room(limit, reserve) { result >= reserve }
 
   var least = @spare(0, limit, reserve)
   for ahead in 1..span {
@@ -49,4 +50,19 @@ fn Window.spare(self, ahead: Int, limit: Int, reserve: Int) -> Int {
   require 0 <= ahead < span
 
   span * limit - @draws[ahead + 1..].sum() - ahead * reserve
+}
+
+// Whether the rolling demand is within `limit`, and would stay so if each minute drew `reserve`.
+pub spec fn Window.has_room(self, limit: Int, reserve: Int) -> Bool {
+  every ahead in 0..=span { @draws[ahead..].sum() + ahead * reserve <= span * limit }
+}
+
+// A draw that's within the allowance leaves room.
+pub proof fn keeps_room(before: Window, after: Window, draw: Int, limit: Int, reserve: Int) {
+  require after.draws == before.draws[1..] + [draw], reserve <= limit
+  require every ahead in 0..span {
+    draw <= span * limit - before.draws[ahead + 1..].sum() - ahead * reserve
+  }
+
+  claim after.has_room(limit, reserve) and after.draws.sum() <= span * limit
 }
