@@ -110,3 +110,73 @@ test "the load of equal priority that has been off longest is restored first" {
   expect limiter.run(1, [500, 500]) == ["3: shed 0"]
   expect limiter.run(1, [60, 60]) == ["4: restore 1"]
 }
+
+// Few values, so that priorities tie and draws land exactly on the limit.
+type Small = Int where 0 <= it <= 4
+data Sketch { priority: Small, min_off: Small, is_critical: Bool }
+data Spell { levels: [Small; 5], length: Small }
+
+test "the limiter agrees with a plain model" (sketches: [Sketch; 5], spells: List<Spell>) {
+  loads = sketches.map(sketch => Load {
+    name: "load",
+    rating: 0.04,
+    priority: sketch.priority,
+    min_off: sketch.min_off * 3,
+    is_critical: sketch.is_critical,
+  })
+
+  var limiter = Limiter.new(loads, 0.1)
+  var model = Model { loads, off_at: List.filled(5, none), on_at: List.filled(5, -1) }
+  for spell in spells {
+    demands = spell.levels.map(level => level * 10)
+    for _ in 0..=spell.length * 2 { expect limiter.run(1, demands) == model.step(demands) }
+  }
+}
+
+// A limiter for 100 W that keeps its whole history, and tries each draw on each coming window.
+data Model { loads: List<Load>, off_at: List<Int?>, on_at: List<Int>, history: List<Int> = [] }
+
+fn Model.step(edit self, demands: [Int]) -> List<Text> {
+  now = @history.size
+  all: List<Int> = [0, 1, 2, 3, 4]
+  var lines = List<Text>()
+  for i in all.sorted_by(i => (@loads[i].priority, @on_at[i])) {
+    if @loads[i].is_critical or @off_at[i] is not none or @fits(@draw(demands)) { continue }
+    @off_at[i] = now
+    lines.push("{now}: shed {i}")
+  }
+
+  has_shed = not lines.is_empty()
+  for i in all.sorted_by(i => (-@loads[i].priority, @off_at[i] else 0)) {
+    shed_at = @off_at[i] else continue
+    draw = @draw(demands) + demands[i]
+    if has_shed or now < shed_at + @loads[i].min_off or draw > 100 or not @fits(draw) { continue }
+    if all.any(j => @off_at[j] is not none and @loads[j].priority > @loads[i].priority) { continue }
+    @off_at[i] = none
+    @on_at[i] = now
+    lines.push("{now}: restore {i}")
+  }
+
+  @history.push(@draw(demands))
+  lines
+}
+
+fn Model.draw(self, demands: [Int]) -> Int {
+  var total = 0
+  for i, off_at in @off_at {
+    if off_at is none { total += demands[i] }
+  }
+
+  total
+}
+
+fn Model.fits(self, draw: Int) -> Bool {
+  reserve = if @loads.count(load => load.is_critical) >= 3 { 100 } else { 90 }
+  var future = copy @history.last_items(14)
+  for minute in 0..15 {
+    future.push(if minute == 0 { draw } else { reserve })
+    if future.last_items(15).sum() > 1500 { return false }
+  }
+
+  true
+}
