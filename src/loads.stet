@@ -1,4 +1,6 @@
 // The building's loads, as the facility manager describes them.
+import csv
+import unicode
 
 // Exact to the watt. The bound of a gigawatt is only there to keep sums of energy from overflowing.
 pub type Kilowatts = Decimal(3)
@@ -6,10 +8,42 @@ pub type Kilowatts = Decimal(3)
 
 pub type Minutes = Int where it >= 0, "can't be negative"
 
+pub type Name = Text where not it.is_blank(), "can't be blank"
+
 pub data Load {
-  name: Text,
+  name: Name,
   rating: Kilowatts,
   priority: Int,  // The lowest is shed first.
   min_off: Minutes,
   is_critical: Bool,
+}
+
+Load is csv.Csv {
+  rating as "rating_kw", min_off as "min_off_minutes", is_critical as "critical"
+}
+
+pub type Problem = no_loads | repeated_name(line: Int)
+
+Problem is Shown {
+  fn text(self) -> Text {
+    match self {
+      :no_loads => "there are no loads"
+      :repeated_name(line) => "name: an earlier load has the same name, on line {line}"
+    }
+  }
+}
+
+// Reads a CSV file that has a header, and a row for each load.
+pub fn parse(text: Str) -> List<Load> {
+  var reader = csv.named_reader(text, ',')
+  reader.rename_columns(name => name.trim().lower_ascii())
+  var loads = List<Load>(), names = Set<Text>()
+  while reader.next() {
+    load = reader.decode<Load>(csv.RecordOptions { trim_cells: true })
+    if not names.add(unicode.name_key(load.name)) { fail Problem.repeated_name(reader.line) }
+    loads.push(load)
+  }
+
+  if loads.is_empty() { fail Problem.no_loads }
+  loads
 }

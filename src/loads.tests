@@ -1,0 +1,44 @@
+const header = "name,rating_kw,priority,min_off_minutes,critical\n"
+
+fn complaint(text: Str) -> Text {
+  _ = parse(text) catch e { return "{e}" }
+  "accepted"
+}
+
+test "each row is a load" {
+  expect parse("{header}Chiller,180.5,3,20,no\n\"Lifts, east\",0.001,-1,0,yes\n") == [
+    Load { name: "Chiller", rating: 180.5, priority: 3, min_off: 20, is_critical: false },
+    Load { name: "Lifts, east", rating: 0.001, priority: -1, min_off: 0, is_critical: true },
+  ]
+}
+
+test "a spreadsheet's export is read" {
+  text = "\u{feff}Critical, Name, Floor, Priority, Rating_kW, Min_Off_Minutes\r\nYes, Pump, 2, 1, 5, 10\r\n"
+  expect parse(text)
+    == [Load { name: "Pump", rating: 5, priority: 1, min_off: 10, is_critical: true }]
+}
+
+test "a bad cell is refused with its column and line" {
+  (row, message) = each(
+    ("b,0,1,1,no", "rating_kw: must be above 0 and at most 1,000,000 kW"),
+    ("b,1000000.001,1,1,no", "rating_kw: must be above 0 and at most 1,000,000 kW"),
+    ("b,1.0001,1,1,no", "rating_kw: must be a number with at most 3 decimal places"),
+    ("b,1,1.5,1,no", "priority: must be a whole number"),
+    ("b,1,1,-1,no", "min_off_minutes: can't be negative"),
+    (" ,1,1,1,no", "name: can't be blank"),
+    ("A,1,1,1,no", "name: an earlier load has the same name"),
+    ("b,1,1,1", "a row has a different number of cells than the header"),
+  )
+  expect complaint("{header}a,1,1,1,no\n{row}\n") == "{message}, on line 3"
+}
+
+test "a load is never assumed to be sheddable" {
+  expect complaint("{header}a,1,1,1,\n")
+    == "critical: is empty, but must be true or false, on line 2"
+  expect complaint("{header}a,1,1,1,maybe\n") == "critical: must be true or false, on line 2"
+  expect complaint("name,rating_kw,priority,min_off_minutes\na,1,1,1\n")
+    == "critical: there's no column with this name, on line 2"
+}
+
+expect complaint("") == "there are no loads"
+expect complaint(header) == "there are no loads"
