@@ -38,6 +38,8 @@ fn print_replay(loads: [Load], options: Options, print: fn([u8]) fails io.Error)
     elapsed = minute + 1
     if elapsed % options.spacing == 0 or elapsed == minutes { print(report.demand_line(replay)) }
   }
+
+  print(report.summary(replay))
 }
 
 // Prints the message on standard error, with any control characters escaped, and returns the code.

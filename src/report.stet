@@ -1,8 +1,9 @@
 // Puts a replay into words.
 import printf
+import unicode
 import ./limiter { Event }
 import ./loads { Load }
-import ./replay { Replay }
+import ./replay { Replay, Tally }
 
 // A load is switched at the start of a minute.
 pub fn event_line(event: Event, load: Load, minute: Int) -> Text {
@@ -27,6 +28,59 @@ pub fn demand_line(replay: Replay) -> Text {
     + " ({kilowatts(replay.unlimited.average())} without the limiter){warning}\n"
 }
 
+pub fn summary(replay: Replay) -> Text {
+  "\n{peak_section(replay)}\n{overrun_section(replay)}\n{energy_section(replay)}"
+}
+
+fn peak_section(replay: Replay) -> Text {
+  (peak, unlimited) = (replay.peak, replay.unlimited_peak)
+  rows: List<List<Text>> = [
+    ["Limit", kilowatts(replay.limiter.limit)],
+    ["Peak without the limiter", kilowatts(unlimited.demand), "at {clock(unlimited.minute + 1)}"],
+    ["Peak with the limiter", kilowatts(peak.demand), "at {clock(peak.minute + 1)}"],
+    ["Peak avoided", kilowatts(unlimited.demand - peak.demand)],
+  ]
+
+  unicode.format_table(rows, [:left, :right])
+}
+
+fn overrun_section(replay: Replay) -> Text {
+  intervals = replay.overruns.intervals
+  if intervals.is_empty() { return "The rolling demand never went over the limit.\n" }
+  var text = "Over the limit, with every sheddable load off:\n"
+  for interval in intervals {
+    text.add("  {clock(interval.start)} to {clock(interval.end)}")
+    text.add(" ({interval.end - interval.start} min), up to {kilowatts(interval.highest)}\n")
+  }
+
+  text
+}
+
+fn energy_section(replay: Replay) -> Text {
+  var rows: List<List<Text>> = [
+    ["Load", "Priority", "Sheds", "Minutes off", "Served kWh", "Deferred kWh"],
+  ]
+
+  for i, load in replay.limiter.loads { rows.push(energy_row(load, replay.tallies[i])) }
+
+  // The totals are of the rounded figures, so that each column adds up.
+  served = replay.tallies.sum(tally => kilowatt_hours(tally.served))
+  deferred = replay.tallies.sum(tally => kilowatt_hours(tally.deferred))
+  rows.push(["Total", "", "", "", "{served}", "{deferred}"])
+  unicode.format_table(rows, [:left, :right, :right, :right, :right, :right])
+}
+
+fn energy_row(load: Load, tally: Tally) -> List<Text> {
+  [
+    load.name,
+    if load.is_critical { "critical" } else { "{load.priority}" },
+    "{tally.sheds}",
+    "{tally.minutes_off}",
+    "{kilowatt_hours(tally.served)}",
+    "{kilowatt_hours(tally.deferred)}",
+  ]
+}
+
 // The time at which a minute starts.
 fn clock(minute: Int) -> Text {
   "day {minute / 1440 + 1} {(minute / 60 % 24).zero_pad(2)}:{(minute % 60).zero_pad(2)}"
@@ -35,3 +89,7 @@ fn clock(minute: Int) -> Text {
 type Thousandths = Decimal(3)
 
 fn kilowatts(watts: Int) -> Text { "{Thousandths.units(watts)} kW" }
+
+fn kilowatt_hours(watt_minutes: Int) -> Thousandths {
+  Thousandths.units(watt_minutes).div(60, :half_up)
+}

@@ -20,3 +20,38 @@ test "a name can't start a line of its own" {
   expect event_line(event, pump("Pump\nday 1\u{1b}[2J"), 0)
     .contains("Pump\u{fffd}day 1\u{fffd}[2J:")
 }
+
+test "the summary gives the peaks, the overruns and each load's energy" {
+  lifts = Load { name: "Lifts", rating: 300, priority: 9, min_off: 0, is_critical: true }
+  var replay = Replay.new([lifts, pump()], 100)
+  for minute in 0..40 {
+    _ = replay.step([if minute < 10 { 300_000 } else { 0 }, 30_000])
+  }
+
+  // The pump is off until minute 19, when only five minutes of the overload are left in the window,
+  // and then for one more, since those five fill it.
+  expect summary(replay) == """
+
+    Limit                     100.000 kW
+    Peak without the limiter  230.000 kW  at day 1 00:15
+    Peak with the limiter     200.000 kW  at day 1 00:10
+    Peak avoided               30.000 kW
+
+    Over the limit, with every sheddable load off:
+      day 1 00:05 to day 1 00:19 (14 min), up to 200.000 kW
+
+    Load   Priority  Sheds  Minutes off  Served kWh  Deferred kWh
+    Lifts  critical      0            0      50.000         0.000
+    Pump          1      1           20      10.000        10.000
+    Total                                    60.000        10.000
+
+    """
+}
+
+test "the summary says so if the limit held" {
+  var replay = Replay.new([pump()], 100)
+  _ = replay.step([30_000])
+  expect summary(replay).contains("\nThe rolling demand never went over the limit.\n")
+}
+
+expect kilowatt_hours(29) == 0 and kilowatt_hours(30) == 0.001
