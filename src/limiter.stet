@@ -89,7 +89,12 @@ pub fn Limiter.step(edit self, demands: [Int]) -> List<Event> {
   // Each load that's switched has one event, which says which way, and no other load has any.
   claim reports(result, old @switches, @switches)
 
-  // A load is shed only if the window couldn't take the draw with that load on.
+  // Nothing is shed if the window can take what the running loads ask for.
+  claim if served(old @switches, demands) <= (old @window).allowance(@limit, @reserve) {
+    every event in result { event.change is :restore(_) }
+  }
+
+  // Shedding stops as soon as the draw fits.
   claim every event in result {
     if event.change is :shed { event.draw > (old @window).allowance(@limit, @reserve) }
   }

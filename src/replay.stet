@@ -29,6 +29,7 @@ pub fn Replay.new(take loads: List<Load>, limit: Kilowatts) -> Replay {
 // Replays one minute, in which each load asks for its entry in `demands`.
 pub fn Replay.step(edit self, demands: [Int]) -> List<Event> {
   require demands.size == @tallies.size
+  claim limiter.reports(result, old @limiter.switches, @limiter.switches)
 
   // A minute is in a reported interval just if its rolling demand is over the limit, and then
   // every sheddable load is off.
