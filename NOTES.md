@@ -18,3 +18,25 @@
 5. If the critical loads alone never draw more than the limit, the rolling demand never goes over it.
 6. Every shed and restore is reported, and none that didn't happen.
 7. All the energy that the loads ask for is either served or counted as deferred.
+
+## Other rules that a user would notice
+- The replay starts at 00:00 on day 1 with every load on. The minutes before it count as drawing
+  nothing, so the rolling demand climbs through the first fifteen minutes.
+- Loads are switched at the start of a minute, knowing that minute's demand, and the rolling demand
+  is read at its end. The period's last minute always gets a reading.
+- A minute has sheds or restores, never both, so a shed lasts a minute even with no minimum off time.
+- Loads of equal priority take turns: the one that has been on longest is shed first, and of those
+  that have rested and fit, the one that has been off longest is restored first. After that, the
+  file's order decides.
+- A load that never fits under the limit stays off, and so does every load of lower priority. It
+  isn't cycled on and off.
+- A load asks for 20% to 100% of its rating. Half of the swing is shared by the whole building, and
+  there's no pattern by time of day.
+- A load's profile depends only on the seed, its name and its rating, so editing other rows or the
+  limit doesn't change it.
+- Power is exact to the watt, and the rolling demand is rounded up. Exactly at the limit isn't over.
+  Energy is rounded to the nearest watt-hour for each load, and the totals add up those figures.
+- A rating or a limit is above 0 and at most 1,000,000 kW, and a period is at most 1,000,000 hours.
+- The columns may come in any order or case, and extra ones are ignored. Every cell is required, even
+  a critical load's priority and minimum off time, which have no effect. Names that differ only in
+  case are the same name. A file with no loads is refused.
