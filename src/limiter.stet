@@ -278,8 +278,4 @@ spec fn share(switches: [Switch], demands: [Int], i: Int) -> Int {
 proof fn critical_loads_fit(limiter: Limiter, demands: [Int]) {
   require limiter.is_all_shed(), is_manageable(limiter.loads, demands, limiter.limit)
   claim served(limiter.switches, demands) <= limiter.reserve
-
-  prove served(limiter.switches, demands) == critical_total(limiter.loads, demands)
-  prove critical_total(limiter.loads, demands)
-    <= critical_total(limiter.loads, ratings(limiter.loads))
 }
