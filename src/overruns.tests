@@ -1,6 +1,6 @@
 fn intervals_over_100(demands: [Int]) -> List<Overrun> {
-  var overruns = Overruns.new()
-  for demand in demands { overruns.record(demand, 100) }
+  var overruns = Overruns.new(100)
+  for demand in demands { overruns.record(demand) }
   overruns.intervals
 }
 

@@ -16,14 +16,16 @@ pub type Replay {
   pub readonly unlimited: Window,  // What the building would have drawn with no limiter.
   pub readonly peak: Peak = Peak {},
   pub readonly unlimited_peak: Peak = Peak {},
-  pub readonly overruns: Overruns = Overruns.new(),
+  pub readonly overruns: Overruns,
   pub readonly tallies: List<Tally>,
 }
-  claim @tallies.size == @limiter.loads.size and @overruns.now == @limiter.now
+  claim @tallies.size == @limiter.loads.size
+  claim @overruns.now == @limiter.now and @overruns.limit == @limiter.limit
 
 pub fn Replay.new(take loads: List<Load>, limit: Kilowatts) -> Replay {
   tallies = List.filled(loads.size, Tally {})
-  Replay { limiter: Limiter.new(loads, limit), unlimited: Window.new(), tallies }
+  overruns = Overruns.new(limit.units)
+  Replay { limiter: Limiter.new(loads, limit), unlimited: Window.new(), overruns, tallies }
 }
 
 // Replays one minute, in which each load asks for its entry in `demands`.
@@ -49,7 +51,7 @@ pub fn Replay.step(edit self, demands: [Int]) -> List<Event> {
   @unlimited.push(demands.sum())
 
   demand = @limiter.window.average()
-  @overruns.record(demand, @limiter.limit)
+  @overruns.record(demand)
   @peak.raise(demand, minute)
   @unlimited_peak.raise(@unlimited.average(), minute)
   for i, edit tally in @tallies { tally.add(demands[i], @limiter.switches[i], minute) }
