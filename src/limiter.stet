@@ -38,8 +38,8 @@ pub type Limiter {
   }
 
 pub fn Limiter.new(take loads: List<Load>, limit: Kilowatts) -> Limiter {
-  claim result.loads == old loads and result.limit == limit.units
-  claim every switch in result.switches { not switch.is_off }
+  claim result.loads == old loads and result.limit == limit.units and result.now == 0
+  claim every switch in result.switches { not switch.is_off and switch.since < 0 }
   claim result.has_room()
 
   reserve = reserve_for(loads, limit)

@@ -1,5 +1,6 @@
 // Runs the limiter through a period, and keeps the figures that the report needs. All power is in
 // watts, and all energy in watt-minutes.
+import ./history { Minute, was_off }
 import ./limiter { Event, Limiter }
 import ./loads { Kilowatts, Load }
 import ./overruns { Overruns }
@@ -18,11 +19,63 @@ pub type Replay {
   pub readonly unlimited_peak: Peak = Peak {},
   pub readonly overruns: Overruns,
   pub readonly tallies: List<Tally>,
+  pub readonly history: ProofOnly<List<Minute>> = proof_only([]),
 }
+  claim @history.size == @limiter.now
   claim @tallies.size == @limiter.loads.size
   claim @overruns.now == @limiter.now and @overruns.limit == @limiter.limit
 
+  // The history ends as the limiter's switches stand.
+  claim every i, switch in @limiter.switches {
+    switch.is_off == was_off(@history, @history.size - 1, i)
+  }
+
+  // A load that's off has been so since the minute on its switch, and no longer.
+  claim every switch in @limiter.switches { switch.since < @history.size }
+  claim every i, switch in @limiter.switches {
+    if switch.is_off {
+      not was_off(@history, switch.since - 1, i)
+        and every at in switch.since..@history.size { was_off(@history, at, i) }
+    }
+  }
+
+  // Every shed and restore is reported once, and none that didn't happen.
+  claim every at, minute in @history {
+    (every event in minute.events { event.load < @limiter.loads.size })
+      and every i in 0..@limiter.loads.size { minute.reports(i, was_off(@history, at - 1, i)) }
+  }
+
+  // A load that's shed stays off for at least its minimum off time.
+  claim every at, minute in @history {
+    every i, load in @limiter.loads {
+      if minute.sheds(i) > 0 {
+        every later in at..min(at + load.min_off, @history.size) { @history[later].is_off(i) }
+      }
+    }
+  }
+
+  // A critical load is never off.
+  claim every minute in @history {
+    every i, load in @limiter.loads {
+      if load.is_critical { not minute.is_off(i) }
+    }
+  }
+
+  // While a load is off, so is every sheddable load of lower priority.
+  claim every minute in @history {
+    every i, load in @limiter.loads {
+      every j, other in @limiter.loads {
+        if minute.is_off(i) and not other.is_critical and other.priority < load.priority {
+          minute.is_off(j)
+        }
+      }
+    }
+  }
+
 pub fn Replay.new(take loads: List<Load>, limit: Kilowatts) -> Replay {
+  claim result.limiter.loads == old loads and result.limiter.limit == limit.units
+  claim result.history.size == 0
+
   tallies = List.filled(loads.size, Tally {})
   overruns = Overruns.new(limit.units)
   Replay { limiter: Limiter.new(loads, limit), unlimited: Window.new(), overruns, tallies }
@@ -31,6 +84,13 @@ pub fn Replay.new(take loads: List<Load>, limit: Kilowatts) -> Replay {
 // Replays one minute, in which each load asks for its entry in `demands`.
 pub fn Replay.step(edit self, demands: [Int]) -> List<Event> {
   require demands.size == @tallies.size
+  claim @limiter.loads == old @limiter.loads and @limiter.limit == old @limiter.limit
+
+  // The history gains this minute, with the demands that were given and the events that are
+  // returned.
+  claim @history.size == old @history.size + 1 and (old @history).is_prefix_of(@history)
+  claim @history.last() is some(minute) and minute.demands == demands and minute.events == result
+
   claim limiter.reports(result, old @limiter.switches, @limiter.switches)
 
   // A minute is in a reported interval just if its rolling demand is over the limit, and then
@@ -55,6 +115,13 @@ pub fn Replay.step(edit self, demands: [Int]) -> List<Event> {
   @peak.raise(demand, minute)
   @unlimited_peak.raise(@unlimited.average(), minute)
   for i, edit tally in @tallies { tally.add(demands[i], @limiter.switches[i], minute) }
+  spec off = @limiter.switches.map(switch => switch.is_off)
+  spec latest = Minute { demands, off, events }
+  prove every i, before in old @limiter.switches { latest.reports(i, before.is_off) } by {
+    events_match(latest, old @limiter.switches, @limiter.switches, i)
+  }
+
+  @history = proof_only(@history + [latest])
   events
 }
 
@@ -75,4 +142,11 @@ fn Tally.add(edit self, demand: Int, switch: limiter.Switch, minute: Int) {
 spec fn is_credited(before: Tally, after: Tally, demand: Int, is_off: Bool) -> Bool {
   after.served + after.deferred == before.served + before.deferred + demand
     and after.deferred == before.deferred + if is_off { demand } else { 0 }
+}
+
+// The limiter's one event for each switch is a shed or a restore, as the history sees it.
+proof fn events_match(minute: Minute, before: [limiter.Switch], after: [limiter.Switch], i: Int) {
+  require limiter.reports(minute.events, before, after), 0 <= i < after.size
+  require minute.is_off(i) == after[i].is_off
+  claim minute.reports(i, before[i].is_off)
 }

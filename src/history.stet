@@ -1,0 +1,27 @@
+// The terms in which the rules of a whole replay are stated. Only proofs use them, and they share
+// no code with the limiter, so that a slip there can't change what the rules say.
+import ./limiter { Event }
+
+// What each load asked for in one minute, which were off, and the events that the replay gave.
+pub spec data Minute { demands: List<Int>, off: List<Bool>, events: List<Event> }
+
+pub spec fn Minute.is_off(self, load: Int) -> Bool { @off.get(load) else false }
+
+pub spec fn Minute.sheds(self, load: Int) -> Int {
+  @events.count(event => event.load == load and event.change is :shed)
+}
+
+pub spec fn Minute.restores(self, load: Int) -> Int {
+  @events.count(event => event.load == load and event.change is :restore(_))
+}
+
+// Whether the events tell, just once, of any change to a load since the minute before.
+pub spec fn Minute.reports(self, load: Int, off_before: Bool) -> Bool {
+  @sheds(load) == (if @is_off(load) and not off_before { 1 } else { 0 })
+    and @restores(load) == (if off_before and not @is_off(load) { 1 } else { 0 })
+}
+
+// Every load is on before the first minute.
+pub spec fn was_off(history: [Minute], at: Int, load: Int) -> Bool {
+  history.get(at) is some(minute) and minute.is_off(load)
+}
