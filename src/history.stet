@@ -21,7 +21,26 @@ pub spec fn Minute.reports(self, load: Int, off_before: Bool) -> Bool {
     and @restores(load) == (if off_before and not @is_off(load) { 1 } else { 0 })
 }
 
+// What the loads that are on draw between them.
+pub spec fn Minute.draw(self) -> Int {
+  range_list(0, @demands.size).sum(i => if @is_off(i) { 0 } else { @demands[i] })
+}
+
 // Every load is on before the first minute.
 pub spec fn was_off(history: [Minute], at: Int, load: Int) -> Bool {
   history.get(at) is some(minute) and minute.is_off(load)
+}
+
+// What the building drew in each minute.
+pub spec fn draws(history: [Minute]) -> [Int] { history.map(minute => minute.draw()) }
+
+// The average of the fifteen minutes that end with minute `at`, rounded up. Those before the first
+// count as nothing.
+pub spec fn rolling(powers: [Int], at: Int) -> Int {
+  powers.first_items(max(at + 1, 0)).last_items(15).sum().ceil_div(15)
+}
+
+// Whether `window` holds the last fifteen of `powers`.
+pub spec fn ends_with_window(powers: [Int], window: [Int]) -> Bool {
+  window == ([0; 15] + powers)[powers.size..]
 }

@@ -1,6 +1,6 @@
 // Runs the limiter through a period, and keeps the figures that the report needs. All power is in
 // watts, and all energy in watt-minutes.
-import ./history { Minute, was_off }
+import ./history { Minute, draws, ends_with_window, rolling, was_off }
 import ./limiter { Event, Limiter }
 import ./loads { Kilowatts, Load }
 import ./overruns { Overruns }
@@ -72,6 +72,22 @@ pub type Replay {
     }
   }
 
+  // The window, and each reading that the intervals are made from, are of what was really drawn.
+  claim ends_with_window(draws(@history), @limiter.window.draws)
+  claim every at, reading in @overruns.readings { reading == rolling(draws(@history), at) }
+
+  // The rolling demand is over the limit only while every sheddable load is off, and a minute is in
+  // a reported interval just if it's over.
+  claim every at, minute in @history {
+    if rolling(draws(@history), at) > @limiter.limit {
+      every i, load in @limiter.loads { load.is_critical or minute.is_off(i) }
+    }
+  }
+
+  claim every at in 0..@history.size {
+    @overruns.covers(at) == (rolling(draws(@history), at) > @limiter.limit)
+  }
+
 pub fn Replay.new(take loads: List<Load>, limit: Kilowatts) -> Replay {
   claim result.limiter.loads == old loads and result.limiter.limit == limit.units
   claim result.history.size == 0
@@ -92,14 +108,6 @@ pub fn Replay.step(edit self, demands: [Int]) -> List<Event> {
   claim @history.last() is some(minute) and minute.demands == demands and minute.events == result
 
   claim limiter.reports(result, old @limiter.switches, @limiter.switches)
-
-  // A minute is in a reported interval just if its rolling demand is over the limit, and then
-  // every sheddable load is off.
-  claim @overruns.covers(old @limiter.now) == (@limiter.window.draws.sum() > 15 * @limiter.limit)
-  claim if @overruns.covers(old @limiter.now) { @limiter.is_all_shed() }
-  claim every minute in 0..old @limiter.now {
-    @overruns.covers(minute) == (old @overruns).covers(minute)
-  }
 
   // What a load asks for is deferred if it's off, and otherwise served.
   claim every i, tally in @tallies {
@@ -122,6 +130,9 @@ pub fn Replay.step(edit self, demands: [Int]) -> List<Event> {
   }
 
   @history = proof_only(@history + [latest])
+  prove latest.draw() == limiter.served(@limiter.switches, demands)
+  prove draws(@history) == draws(old @history) + [latest.draw()]
+  proof window_slides(draws(old @history), old @limiter.window.draws, latest.draw())
   events
 }
 
@@ -149,4 +160,12 @@ proof fn events_match(minute: Minute, before: [limiter.Switch], after: [limiter.
   require limiter.reports(minute.events, before, after), 0 <= i < after.size
   require minute.is_off(i) == after[i].is_off
   claim minute.reports(i, before[i].is_off)
+}
+
+// A new minute moves the window on, and leaves the earlier readings as they were.
+proof fn window_slides(powers: [Int], window: [Int], next: Int) {
+  require ends_with_window(powers, window)
+  claim ends_with_window(powers + [next], window[1..] + [next])
+  claim rolling(powers + [next], powers.size) == (window[1..] + [next]).sum().ceil_div(15)
+  claim every at in 0..powers.size { rolling(powers + [next], at) == rolling(powers, at) }
 }
