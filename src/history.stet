@@ -1,6 +1,7 @@
 // The terms in which the rules of a whole replay are stated. Only proofs use them, and they share
 // no code with the limiter, so that a slip there can't change what the rules say.
 import ./limiter { Event }
+import ./loads { Load }
 
 // What each load asked for in one minute, which were off, and the events that the replay gave.
 pub spec data Minute { demands: List<Int>, off: List<Bool>, events: List<Event> }
@@ -24,6 +25,11 @@ pub spec fn Minute.reports(self, load: Int, off_before: Bool) -> Bool {
 // What the loads that are on draw between them.
 pub spec fn Minute.draw(self) -> Int {
   range_list(0, @demands.size).sum(i => if @is_off(i) { 0 } else { @demands[i] })
+}
+
+// What the critical loads ask for between them.
+pub spec fn Minute.critical_demand(self, loads: [Load]) -> Int {
+  range_list(0, loads.size).sum(i => if loads[i].is_critical { @demands.get(i) else 0 } else { 0 })
 }
 
 // Every load is on before the first minute.

@@ -22,6 +22,11 @@ Load is csv.Csv {
   rating as "rating_kw", min_off as "min_off_minutes", is_critical as "critical"
 }
 
+// Whether `demands` has an entry for each load, in watts, from nothing up to its rating.
+pub spec fn are_within_ratings(demands: [Int], loads: [Load]) -> Bool {
+  demands.size == loads.size and every i, load in loads { 0 <= demands[i] <= load.rating.units }
+}
+
 pub type Problem = no_loads | repeated_name(line: Int)
 
 Problem is Shown {

@@ -2,7 +2,7 @@
 // watts, and all energy in watt-minutes.
 import ./history { Minute, draws, ends_with_window, rolling, was_off }
 import ./limiter { Event, Limiter }
-import ./loads { Kilowatts, Load }
+import ./loads { Kilowatts, Load, are_within_ratings }
 import ./overruns { Overruns }
 import ./window { Window }
 
@@ -88,6 +88,13 @@ pub type Replay {
     @overruns.covers(at) == (rolling(draws(@history), at) > @limiter.limit)
   }
 
+  // If the critical loads alone never draw more than the limit, the rolling demand never goes over.
+  claim if every minute in @history { minute.critical_demand(@limiter.loads) <= @limiter.limit } {
+    @limiter.has_room()
+      and (every at in 0..@history.size { rolling(draws(@history), at) <= @limiter.limit })
+      and @overruns.intervals.is_empty()
+  }
+
 pub fn Replay.new(take loads: List<Load>, limit: Kilowatts) -> Replay {
   claim result.limiter.loads == old loads and result.limiter.limit == limit.units
   claim result.history.size == 0
@@ -100,6 +107,7 @@ pub fn Replay.new(take loads: List<Load>, limit: Kilowatts) -> Replay {
 // Replays one minute, in which each load asks for its entry in `demands`.
 pub fn Replay.step(edit self, demands: [Int]) -> List<Event> {
   require demands.size == @tallies.size
+  proved require are_within_ratings(demands, @limiter.loads)
   claim @limiter.loads == old @limiter.loads and @limiter.limit == old @limiter.limit
 
   // The history gains this minute, with the demands that were given and the events that are
