@@ -22,14 +22,16 @@ pub spec fn Minute.reports(self, load: Int, off_before: Bool) -> Bool {
     and @restores(load) == (if off_before and not @is_off(load) { 1 } else { 0 })
 }
 
+pub spec fn Minute.demand(self, load: Int) -> Int { @demands.get(load) else 0 }
+
 // What the loads that are on draw between them.
 pub spec fn Minute.draw(self) -> Int {
-  range_list(0, @demands.size).sum(i => if @is_off(i) { 0 } else { @demands[i] })
+  range_list(0, @demands.size).sum(i => if @is_off(i) { 0 } else { @demand(i) })
 }
 
 // What the critical loads ask for between them.
 pub spec fn Minute.critical_demand(self, loads: [Load]) -> Int {
-  range_list(0, loads.size).sum(i => if loads[i].is_critical { @demands.get(i) else 0 } else { 0 })
+  range_list(0, loads.size).sum(i => if loads[i].is_critical { @demand(i) } else { 0 })
 }
 
 // Every load is on before the first minute.

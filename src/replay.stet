@@ -95,6 +95,18 @@ pub type Replay {
       and @overruns.intervals.is_empty()
   }
 
+  // A load's count of sheds is that of its events, and its minutes off are those that they span.
+  claim every i, tally in @tallies {
+    tally.sheds == @history.sum(minute => minute.sheds(i))
+      and tally.minutes_off == @history.count(minute => minute.is_off(i))
+  }
+
+  // What a load asks for is deferred if it's off, and otherwise served.
+  claim every i, tally in @tallies {
+    tally.deferred == @history.sum(minute => if minute.is_off(i) { minute.demand(i) } else { 0 })
+      and tally.served + tally.deferred == @history.sum(minute => minute.demand(i))
+  }
+
 pub fn Replay.new(take loads: List<Load>, limit: Kilowatts) -> Replay {
   claim result.limiter.loads == old loads and result.limiter.limit == limit.units
   claim result.history.size == 0
@@ -115,13 +127,6 @@ pub fn Replay.step(edit self, demands: [Int]) -> List<Event> {
   claim @history.size == old @history.size + 1 and (old @history).is_prefix_of(@history)
   claim @history.last() is some(minute) and minute.demands == demands and minute.events == result
 
-  claim limiter.reports(result, old @limiter.switches, @limiter.switches)
-
-  // What a load asks for is deferred if it's off, and otherwise served.
-  claim every i, tally in @tallies {
-    is_credited((old @tallies)[i], tally, demands[i], @limiter.switches[i].is_off)
-  }
-
   minute = @limiter.now
   events = @limiter.step(demands)
   @unlimited.push(demands.sum())
@@ -137,10 +142,16 @@ pub fn Replay.step(edit self, demands: [Int]) -> List<Event> {
     events_match(latest, old @limiter.switches, @limiter.switches, i)
   }
 
+  prove every i, tally in @tallies {
+    tally.sheds == (old @tallies)[i].sheds + latest.sheds(i)
+      and tally.minutes_off == (old @tallies)[i].minutes_off + if latest.is_off(i) { 1 } else { 0 }
+  }
+
   @history = proof_only(@history + [latest])
   prove latest.draw() == limiter.served(@limiter.switches, demands)
   prove draws(@history) == draws(old @history) + [latest.draw()]
   proof window_slides(draws(old @history), old @limiter.window.draws, latest.draw())
+  proof critical_demand_fits(latest, @limiter.loads, @limiter.limit)
   events
 }
 
@@ -158,11 +169,6 @@ fn Tally.add(edit self, demand: Int, switch: limiter.Switch, minute: Int) {
   }
 }
 
-spec fn is_credited(before: Tally, after: Tally, demand: Int, is_off: Bool) -> Bool {
-  after.served + after.deferred == before.served + before.deferred + demand
-    and after.deferred == before.deferred + if is_off { demand } else { 0 }
-}
-
 // The limiter's one event for each switch is a shed or a restore, as the history sees it.
 proof fn events_match(minute: Minute, before: [limiter.Switch], after: [limiter.Switch], i: Int) {
   require limiter.reports(minute.events, before, after), 0 <= i < after.size
@@ -176,4 +182,12 @@ proof fn window_slides(powers: [Int], window: [Int], next: Int) {
   claim ends_with_window(powers + [next], window[1..] + [next])
   claim rolling(powers + [next], powers.size) == (window[1..] + [next]).sum().ceil_div(15)
   claim every at in 0..powers.size { rolling(powers + [next], at) == rolling(powers, at) }
+}
+
+// The rule's condition on a minute is the one that the limiter's own claim needs.
+proof fn critical_demand_fits(minute: Minute, loads: [Load], limit: Int) {
+  require are_within_ratings(minute.demands, loads)
+  claim if minute.critical_demand(loads) <= limit {
+    limiter.is_manageable(loads, minute.demands, limit)
+  }
 }
