@@ -42,6 +42,11 @@ pub spec fn was_off(history: [Minute], at: Int, load: Int) -> Bool {
 // What the building drew in each minute.
 pub spec fn draws(history: [Minute]) -> [Int] { history.map(minute => minute.draw()) }
 
+// What the building would have drawn in each minute with no limiter.
+pub spec fn unlimited_draws(history: [Minute]) -> [Int] {
+  history.map(minute => minute.demands.sum())
+}
+
 // The average of the fifteen minutes that end with minute `at`, rounded up. Those before the first
 // count as nothing.
 pub spec fn rolling(powers: [Int], at: Int) -> Int {

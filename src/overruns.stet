@@ -35,6 +35,7 @@ pub fn Overruns.new(limit: Int) -> Overruns {
 // Records the next minute.
 pub fn Overruns.record(edit self, demand: Int) {
   claim @limit == old @limit and @readings == old @readings + [demand]
+  claim if demand <= @limit { @intervals == old @intervals }
 
   minute = @now
   @now += 1

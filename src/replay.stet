@@ -1,6 +1,6 @@
 // Runs the limiter through a period, and keeps the figures that the report needs. All power is in
 // watts, and all energy in watt-minutes.
-import ./history { Minute, draws, ends_with_window, rolling, was_off }
+import ./history { Minute, draws, ends_with_window, rolling, unlimited_draws, was_off }
 import ./limiter { Event, Limiter }
 import ./loads { Kilowatts, Load, are_within_ratings }
 import ./overruns { Overruns }
@@ -107,6 +107,14 @@ pub type Replay {
       and tally.served + tally.deferred == @history.sum(minute => minute.demand(i))
   }
 
+  // The peaks are those of the rolling demand, with and without the limiter.
+  claim ends_with_window(unlimited_draws(@history), @unlimited.draws)
+  claim @peak.is_peak_of(draws(@history)) and @unlimited_peak.is_peak_of(unlimited_draws(@history))
+
+  // The limiter never makes the peak worse.
+  claim every at, draw in @limiter.window.draws { 0 <= draw <= @unlimited.draws[at] }
+  claim @peak.demand <= @unlimited_peak.demand
+
 pub fn Replay.new(take loads: List<Load>, limit: Kilowatts) -> Replay {
   claim result.limiter.loads == old loads and result.limiter.limit == limit.units
   claim result.history.size == 0
@@ -151,7 +159,16 @@ pub fn Replay.step(edit self, demands: [Int]) -> List<Event> {
   prove latest.draw() == limiter.served(@limiter.switches, demands)
   prove draws(@history) == draws(old @history) + [latest.draw()]
   proof window_slides(draws(old @history), old @limiter.window.draws, latest.draw())
+  prove unlimited_draws(@history) == unlimited_draws(old @history) + [demands.sum()]
+  proof window_slides(unlimited_draws(old @history), old @unlimited.draws, demands.sum())
+  prove 0 <= latest.draw() <= demands.sum()
+  prove @limiter.window.draws.sum() <= @unlimited.draws.sum() by {
+    less_on_each_minute(@limiter.window.draws, @unlimited.draws)
+  }
+
+  prove @peak.demand <= @unlimited_peak.demand
   proof critical_demand_fits(latest, @limiter.loads, @limiter.limit)
+  prove if demand <= @limiter.limit { @overruns.intervals == old @overruns.intervals }
   events
 }
 
@@ -167,6 +184,13 @@ fn Tally.add(edit self, demand: Int, switch: limiter.Switch, minute: Int) {
   } else {
     @served += demand
   }
+}
+
+spec fn Peak.is_peak_of(self, powers: [Int]) -> Bool {
+  0 <= @minute < max(powers.size, 1)
+    and rolling(powers, @minute) == @demand
+    and (every at in 0..@minute { rolling(powers, at) < @demand })
+    and every at in 0..powers.size { rolling(powers, at) <= @demand }
 }
 
 // The limiter's one event for each switch is a shed or a restore, as the history sees it.
@@ -190,4 +214,9 @@ proof fn critical_demand_fits(minute: Minute, loads: [Load], limit: Int) {
   claim if minute.critical_demand(loads) <= limit {
     limiter.is_manageable(loads, minute.demands, limit)
   }
+}
+
+proof fn less_on_each_minute(less: [Int], more: [Int]) {
+  require less.size == more.size, every at, power in less { power <= more[at] }
+  claim less.sum() <= more.sum()
 }
