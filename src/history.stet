@@ -39,6 +39,13 @@ pub spec fn was_off(history: [Minute], at: Int, load: Int) -> Bool {
   history.get(at) is some(minute) and minute.is_off(load)
 }
 
+// Whether a load went off in minute `start`, and has stayed off.
+pub spec fn has_been_off_since(history: [Minute], start: Int, load: Int) -> Bool {
+  start < history.size
+    and not was_off(history, start - 1, load)
+    and every at in start..history.size { was_off(history, at, load) }
+}
+
 // What the building drew in each minute.
 pub spec fn draws(history: [Minute]) -> [Int] { history.map(minute => minute.draw()) }
 

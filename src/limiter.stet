@@ -89,6 +89,16 @@ pub fn Limiter.step(edit self, demands: [Int]) -> List<Event> {
   // Each load that's switched has one event, which says which way, and no other load has any.
   claim reports(result, old @switches, @switches)
 
+  // Sheds go from the lowest priority up, restores from the highest down, and they never mix.
+  claim is_in_order(result, @loads)
+
+  // A restore says how long its load was off.
+  claim every event in result {
+    if event.change is :restore(minutes_off) {
+      minutes_off == old @now - (old @switches)[event.load].since
+    }
+  }
+
   // Nothing is shed if the window can take what the running loads ask for.
   claim if served(old @switches, demands) <= (old @window).allowance(@limit, @reserve) {
     every event in result { event.change is :restore(_) }
@@ -148,10 +158,17 @@ fn Limiter.shed_down_to(edit self, allowed: Int, demands: [Int]) -> List<Event> 
 
   claim reports(result, old @switches, @switches)
   claim every event in result { event.draw > allowed }
+  claim is_in_order(result, @loads)
 
   var events = List<Event>()
   loop {
     invariant reports(events, old @switches, @switches)
+    invariant is_in_order(events, @loads)
+    invariant every event in events {
+      event.change is :shed and every i, load in @loads {
+        if @can_shed(i) { @loads[event.load].priority <= load.priority }
+      }
+    }
 
     draw = @draw(demands)
     if draw <= allowed { return events }
@@ -191,11 +208,21 @@ fn Limiter.restore_up_to(edit self, allowed: Int, demands: [Int]) -> List<Event>
   }
 
   claim reports(result, old @switches, @switches)
-  claim every event in result { event.change is :restore(_) }
+  claim is_in_order(result, @loads)
+  claim every event in result {
+    event.change is :restore(minutes_off)
+      and minutes_off == @now - (old @switches)[event.load].since
+  }
 
   var events = List<Event>()
   loop {
     invariant reports(events, old @switches, @switches)
+    invariant is_in_order(events, @loads)
+    invariant every event in events {
+      every i, load in @loads {
+        if @switches[i].is_off { load.priority <= @loads[event.load].priority }
+      }
+    }
 
     load = @next_to_restore(allowed - @draw(demands), demands) else return events
     minutes_off = @now - @switches[load].since
@@ -263,6 +290,19 @@ pub spec fn reports(events: [Event], before: [Switch], after: [Switch]) -> Bool 
       events.count(event => event.load == i)
         == if switch.is_off == before[i].is_off { 0 } else { 1 }
     })
+}
+
+// Whether `events` are all sheds, by rising priority, or all restores, by falling priority.
+pub spec fn is_in_order(events: [Event], loads: [Load]) -> Bool {
+  (every event in events { event.load < loads.size }) and every i, later in events {
+    every earlier in events[..i] {
+      if earlier.change is :shed {
+        later.change is :shed and loads[earlier.load].priority <= loads[later.load].priority
+      } else {
+        later.change is :restore(_) and loads[earlier.load].priority >= loads[later.load].priority
+      }
+    }
+  }
 }
 
 // What the loads that are on draw between them.

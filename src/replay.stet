@@ -1,6 +1,8 @@
 // Runs the limiter through a period, and keeps the figures that the report needs. All power is in
 // watts, and all energy in watt-minutes.
-import ./history { Minute, draws, ends_with_window, rolling, unlimited_draws, was_off }
+import ./history {
+  Minute, draws, ends_with_window, has_been_off_since, rolling, unlimited_draws, was_off,
+}
 import ./limiter { Event, Limiter }
 import ./loads { Kilowatts, Load, are_within_ratings }
 import ./overruns { Overruns }
@@ -33,10 +35,7 @@ pub type Replay {
   // A load that's off has been so since the minute on its switch, and no longer.
   claim every switch in @limiter.switches { switch.since < @history.size }
   claim every i, switch in @limiter.switches {
-    if switch.is_off {
-      not was_off(@history, switch.since - 1, i)
-        and every at in switch.since..@history.size { was_off(@history, at, i) }
-    }
+    if switch.is_off { has_been_off_since(@history, switch.since, i) }
   }
 
   // Every shed and restore is reported once, and none that didn't happen.
@@ -71,6 +70,9 @@ pub type Replay {
       }
     }
   }
+
+  // Within a minute too, those of lower priority are shed first.
+  claim every minute in @history { limiter.is_in_order(minute.events, @limiter.loads) }
 
   // The window, and each reading that the intervals are made from, are of what was really drawn.
   claim ends_with_window(draws(@history), @limiter.window.draws)
@@ -134,6 +136,13 @@ pub fn Replay.step(edit self, demands: [Int]) -> List<Event> {
   // returned.
   claim @history.size == old @history.size + 1 and (old @history).is_prefix_of(@history)
   claim @history.last() is some(minute) and minute.demands == demands and minute.events == result
+
+  // A restore says how long its load was off.
+  claim every event in result {
+    if event.change is :restore(minutes_off) {
+      has_been_off_since(old @history, old @history.size - minutes_off, event.load)
+    }
+  }
 
   minute = @limiter.now
   events = @limiter.step(demands)
