@@ -109,6 +109,28 @@ pub fn Limiter.step(edit self, demands: [Int]) -> List<Event> {
     if event.change is :shed { event.draw > (old @window).allowance(@limit, @reserve) }
   }
 
+  // A restore fits under both the allowance and the limit.
+  claim every event in result {
+    if event.change is :restore(_) {
+      event.draw <= min((old @window).allowance(@limit, @reserve), @limit)
+    }
+  }
+
+  // The draw that an event gives as its reason is the real one.
+  claim gives_true_draws(result, served(old @switches, demands), demands)
+
+  // A minute with no sheds leaves no load off that could have been restored.
+  claim if served(old @switches, demands) <= (old @window).allowance(@limit, @reserve) {
+    every i, load in @loads {
+      if @switches[i].is_off
+          and old @now - @switches[i].since >= load.min_off
+          and not @is_outranked(i) {
+        served(@switches, demands) + demands[i]
+          > min((old @window).allowance(@limit, @reserve), @limit)
+      }
+    }
+  }
+
   allowance = @window.allowance(@limit, @reserve)
   events = if @draw(demands) > allowance {
     @shed_down_to(allowance, demands)
@@ -158,11 +180,15 @@ fn Limiter.shed_down_to(edit self, allowed: Int, demands: [Int]) -> List<Event> 
 
   claim reports(result, old @switches, @switches)
   claim every event in result { event.draw > allowed }
+  claim gives_true_draws(result, served(old @switches, demands), demands)
   claim is_in_order(result, @loads)
 
   var events = List<Event>()
   loop {
     invariant reports(events, old @switches, @switches)
+    invariant gives_true_draws(events, served(old @switches, demands), demands)
+    invariant served(@switches, demands)
+      == draw_after(events, served(old @switches, demands), demands)
     invariant is_in_order(events, @loads)
     invariant every event in events {
       event.change is :shed and every i, load in @loads {
@@ -173,7 +199,9 @@ fn Limiter.shed_down_to(edit self, allowed: Int, demands: [Int]) -> List<Event> 
     draw = @draw(demands)
     if draw <= allowed { return events }
     load = @next_to_shed() else return events
+    spec before = @switches
     @switches[load] = Switch { is_off: true, since: @now }
+    proof one_switch_changes_the_draw(before, @switches, demands, load)
     events.push(Event { load, change: :shed, draw, allowed })
   }
 }
@@ -208,6 +236,12 @@ fn Limiter.restore_up_to(edit self, allowed: Int, demands: [Int]) -> List<Event>
   }
 
   claim reports(result, old @switches, @switches)
+  claim gives_true_draws(result, served(old @switches, demands), demands)
+  claim every event in result { event.draw <= allowed }
+  claim every i in 0..@loads.size {
+    if @has_rested(i) and not @is_outranked(i) { served(@switches, demands) + demands[i] > allowed }
+  }
+
   claim is_in_order(result, @loads)
   claim every event in result {
     event.change is :restore(minutes_off)
@@ -217,6 +251,9 @@ fn Limiter.restore_up_to(edit self, allowed: Int, demands: [Int]) -> List<Event>
   var events = List<Event>()
   loop {
     invariant reports(events, old @switches, @switches)
+    invariant gives_true_draws(events, served(old @switches, demands), demands)
+    invariant served(@switches, demands)
+      == draw_after(events, served(old @switches, demands), demands)
     invariant is_in_order(events, @loads)
     invariant every event in events {
       every i, load in @loads {
@@ -226,7 +263,9 @@ fn Limiter.restore_up_to(edit self, allowed: Int, demands: [Int]) -> List<Event>
 
     load = @next_to_restore(allowed - @draw(demands), demands) else return events
     minutes_off = @now - @switches[load].since
+    spec before = @switches
     @switches[load] = Switch { is_off: false, since: @now }
+    proof one_switch_changes_the_draw(before, @switches, demands, load)
     events.push(Event { load, change: :restore(minutes_off), draw: @draw(demands), allowed })
   }
 }
@@ -242,6 +281,12 @@ fn Limiter.next_to_restore(self, room: Int, demands: [Int]) -> Size? {
   claim if result is some(chosen) {
     every i, load in @loads {
       if @switches[i].is_off { load.priority <= @loads[chosen].priority }
+    }
+  }
+
+  claim if result is none {
+    every i in 0..@loads.size {
+      if @has_rested(i) and not @is_outranked(i) { demands[i] > room }
     }
   }
 
@@ -263,6 +308,13 @@ fn Limiter.positions(self) -> List<Size> { List.filled_by(@loads.size, i => i) }
 
 pub spec fn Limiter.is_all_shed(self) -> Bool {
   every i, load in @loads { load.is_critical or @switches[i].is_off }
+}
+
+// Whether a load of higher priority than this one is off.
+pub spec fn Limiter.is_outranked(self, load: Int) -> Bool {
+  any i, other in @loads {
+    @switches[i].is_off and other.priority > @loads[load].priority
+  }
 }
 
 pub spec fn Limiter.has_room(self) -> Bool { @window.has_room(@limit, @reserve) }
@@ -305,6 +357,21 @@ pub spec fn is_in_order(events: [Event], loads: [Load]) -> Bool {
   }
 }
 
+// Whether each event gives the draw with its load on, if the building drew `start` before them all.
+pub spec fn gives_true_draws(events: [Event], start: Int, demands: [Int]) -> Bool {
+  every i, event in events {
+    event.draw
+      == draw_after(events[..if event.change is :shed { i } else { i + 1 }], start, demands)
+  }
+}
+
+spec fn draw_after(events: [Event], start: Int, demands: [Int]) -> Int {
+  start + events.sum(event => {
+    demand = demands.get(event.load) else 0
+    if event.change is :shed { -demand } else { demand }
+  })
+}
+
 // What the loads that are on draw between them.
 pub spec fn served(switches: [Switch], demands: [Int]) -> Int {
   range_list(0, demands.size).sum(i => share(switches, demands, i))
@@ -318,4 +385,12 @@ spec fn share(switches: [Switch], demands: [Int], i: Int) -> Int {
 proof fn critical_loads_fit(limiter: Limiter, demands: [Int]) {
   require limiter.is_all_shed(), is_manageable(limiter.loads, demands, limiter.limit)
   claim served(limiter.switches, demands) <= limiter.reserve
+}
+
+// Switching a load changes the draw by just what that load asks for.
+proof fn one_switch_changes_the_draw(before: [Switch], after: [Switch], demands: [Int], load: Int) {
+  require before.size == after.size == demands.size, 0 <= load < demands.size
+  require after == before.with_item_at(load, after[load]), after[load].is_off != before[load].is_off
+  claim served(after, demands)
+    == served(before, demands) + if after[load].is_off { -demands[load] } else { demands[load] }
 }
