@@ -27,10 +27,29 @@ Options is cli.Cli {
 }
 
 fn print_replay(loads: [Load], options: Options, print: fn([u8]) fails io.Error) {
+  // Each minute is replayed with that minute's demands, from the profiles that the seed gives.
+  claim before Profiles.new(given, seed) { given == loads and seed == options.seed }
+  claim before Replay.step(replay, demands) {
+    last Profiles.demands(_, minute) returned made
+      and made == demands
+      and minute == replay.history.size
+  }
+
+  // The summary is of these loads and this limit, through the whole period.
+  claim if succeeds { report.summary called }
+  claim before report.summary(replay) {
+    replay.limiter.loads == loads
+      and replay.limiter.limit == options.limit.units
+      and replay.history.size == options.hours * 60
+  }
+
   profiles = Profiles.new(loads, options.seed)
   var replay = Replay.new(loads, options.limit)
   minutes = options.hours * 60
   for minute in 0..minutes {
+    invariant replay.history.size == minute
+    invariant replay.limiter.loads == loads and replay.limiter.limit == options.limit.units
+
     for event in replay.step(profiles.demands(minute)) {
       print(report.event_line(event, loads[event.load], minute))
     }
