@@ -21,7 +21,9 @@ pub type Limiter {
   pub readonly now: Size = 0,  // The minute that the next step will decide.
 }
   claim @switches.size == @loads.size
-  claim min(critical_total(@loads, ratings(@loads)), @limit) <= @reserve <= @limit
+
+  // The reserve is 90% of the limit, or the critical loads' ratings, up to the whole limit.
+  claim @reserve == min(max(@limit * 9 / 10, critical_total(@loads, ratings(@loads))), @limit)
 
   // A critical load is never off.
   claim every i, load in @loads {

@@ -63,6 +63,11 @@ test "room is kept for a critical load that hasn't started yet" {
   }
 }
 
+test "the reserve follows the critical loads' ratings, from 90% of the limit to all of it" {
+  (rating, reserve) = each((89, 90), (95, 95), (101, 100))
+  expect Limiter.new([critical(Kilowatts.units(rating)), sheddable(1)], 0.1).reserve == reserve
+}
+
 test "a load comes back as soon as its minimum off time is up, and no sooner" {
   min_off = each(1, 2, 15, 40)
   var limiter = Limiter.new([sheddable(1, min_off)], 0.1)
