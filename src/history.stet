@@ -1,5 +1,5 @@
-// The terms in which the rules of a whole replay are stated. Only proofs use them, and they share
-// no code with the limiter, so that a slip there can't change what the rules say.
+// The terms in which the rules of a whole replay are stated. Only proofs use them, and they call
+// none of the limiter's code, so that a slip there can't change what the rules say.
 import ./limiter { Event }
 import ./loads { Load }
 

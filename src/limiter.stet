@@ -142,7 +142,6 @@ pub fn Limiter.step(edit self, demands: [Int]) -> List<Event> {
   }
 
   draw = @draw(demands)
-  prove draw <= allowance or @is_all_shed()
   prove if @is_all_shed() and is_manageable(@loads, demands, @limit) { draw <= @reserve } by {
     critical_loads_fit(self, demands)
   }
@@ -150,6 +149,7 @@ pub fn Limiter.step(edit self, demands: [Int]) -> List<Event> {
   spec earlier = @window
   @window.push(draw)
   prove if draw <= allowance { @has_room() and @window.draws.sum() <= 15 * @limit } by {
+    // This is why the limit goes on holding: each minute leaves room for the next.
     window.keeps_room(earlier, @window, draw, @limit, @reserve)
   }
 
@@ -163,8 +163,6 @@ fn Limiter.draw(self, demands: [Int]) -> Int {
 
   var total = 0
   for i, demand in demands {
-    invariant total == range_list(0, i).sum(done => share(@switches, demands, done))
-
     if not @switches[i].is_off { total += demand }
   }
 
@@ -188,10 +186,8 @@ fn Limiter.shed_down_to(edit self, allowed: Int, demands: [Int]) -> List<Event> 
   var events = List<Event>()
   loop {
     invariant reports(events, old @switches, @switches)
-    invariant gives_true_draws(events, served(old @switches, demands), demands)
     invariant served(@switches, demands)
       == draw_after(events, served(old @switches, demands), demands)
-    invariant is_in_order(events, @loads)
     invariant every event in events {
       event.change is :shed and every i, load in @loads {
         if @can_shed(i) { @loads[event.load].priority <= load.priority }

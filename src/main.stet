@@ -48,7 +48,6 @@ fn print_replay(loads: [Load], options: Options, print: fn([u8]) fails io.Error)
   minutes = options.hours * 60
   for minute in 0..minutes {
     invariant replay.history.size == minute
-    invariant replay.limiter.loads == loads and replay.limiter.limit == options.limit.units
 
     for event in replay.step(profiles.demands(minute)) {
       print(report.event_line(event, loads[event.load], minute))

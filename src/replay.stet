@@ -132,8 +132,7 @@ pub fn Replay.step(edit self, demands: [Int]) -> List<Event> {
   proved require are_within_ratings(demands, @limiter.loads)
   claim @limiter.loads == old @limiter.loads and @limiter.limit == old @limiter.limit
 
-  // The history gains this minute, with the demands that were given and the events that are
-  // returned.
+  // The history gains this minute, with the demands that were given and the events that came back.
   claim @history.size == old @history.size + 1 and (old @history).is_prefix_of(@history)
   claim @history.last() is some(minute) and minute.demands == demands and minute.events == result
 
@@ -153,6 +152,8 @@ pub fn Replay.step(edit self, demands: [Int]) -> List<Event> {
   @peak.raise(demand, minute)
   @unlimited_peak.raise(@unlimited.average(), minute)
   for i, edit tally in @tallies { tally.add(demands[i], @limiter.switches[i], minute) }
+
+  // The rest is only for the proof. The events and the tallies agree with this minute's record.
   spec off = @limiter.switches.map(switch => switch.is_off)
   spec latest = Minute { demands, off, events }
   prove every i, before in old @limiter.switches { latest.reports(i, before.is_off) } by {
@@ -165,17 +166,23 @@ pub fn Replay.step(edit self, demands: [Int]) -> List<Event> {
   }
 
   @history = proof_only(@history + [latest])
+
+  // Both windows move on with the history.
   prove latest.draw() == limiter.served(@limiter.switches, demands)
   prove draws(@history) == draws(old @history) + [latest.draw()]
   proof window_slides(draws(old @history), old @limiter.window.draws, latest.draw())
   prove unlimited_draws(@history) == unlimited_draws(old @history) + [demands.sum()]
   proof window_slides(unlimited_draws(old @history), old @unlimited.draws, demands.sum())
+
+  // The limiter only ever takes away from a minute's draw.
   prove 0 <= latest.draw() <= demands.sum()
   prove @limiter.window.draws.sum() <= @unlimited.draws.sum() by {
     less_on_each_minute(@limiter.window.draws, @unlimited.draws)
   }
 
   prove @peak.demand <= @unlimited_peak.demand
+
+  // If the critical loads fit, the limiter keeps the limit, and so no interval is added.
   proof critical_demand_fits(latest, @limiter.loads, @limiter.limit)
   prove if demand <= @limiter.limit { @overruns.intervals == old @overruns.intervals }
   events
@@ -225,6 +232,7 @@ proof fn critical_demand_fits(minute: Minute, loads: [Load], limit: Int) {
   }
 }
 
+// A window that has no more than another in any minute has no more in all.
 proof fn less_on_each_minute(less: [Int], more: [Int]) {
   require less.size == more.size, every at, power in less { power <= more[at] }
   claim less.sum() <= more.sum()

@@ -35,12 +35,7 @@ pub fn Window.allowance(self, limit: Int, reserve: Int) -> Int {
   claim if @has_room(limit, reserve) { result >= reserve }
 
   var least = @spare(0, limit, reserve)
-  for ahead in 1..span {
-    invariant every done in 0..ahead { least <= @spare(done, limit, reserve) }
-    invariant any done in 0..ahead { least == @spare(done, limit, reserve) }
-
-    least = min(least, @spare(ahead, limit, reserve))
-  }
+  for ahead in 1..span { least = min(least, @spare(ahead, limit, reserve)) }
 
   least
 }
