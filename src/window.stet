@@ -30,9 +30,18 @@ pub fn Window.average(self) -> Int {
 // The most that the coming minute can draw, if the rolling demand is to stay within `limit`, and
 // each minute after it is still to have room for `reserve`. After an overload it can be negative.
 pub fn Window.allowance(self, limit: Int, reserve: Int) -> Int {
-  claim every ahead in 0..span { result <= @spare(ahead, limit, reserve) }
-  claim any ahead in 0..span { result == @spare(ahead, limit, reserve) }
   claim if @has_room(limit, reserve) { result >= reserve }
+
+  // One watt more would take some coming window over the limit. This doesn't go through `spare`,
+  // so that a slip there can't make the limiter too strict unnoticed.
+  claim any ahead in 0..span {
+    @draws[ahead + 1..].sum() + (result + 1) + ahead * reserve > 15 * limit
+  }
+
+  // With just this much, none goes over.
+  claim every ahead in 0..span {
+    @draws[ahead + 1..].sum() + result + ahead * reserve <= 15 * limit
+  }
 
   var least = @spare(0, limit, reserve)
   for ahead in 1..span { least = min(least, @spare(ahead, limit, reserve)) }
