@@ -14,10 +14,13 @@
 2. A load is shed only when every sheddable load of lower priority is already off.
 3. A critical load is never shed.
 4. The rolling fifteen-minute demand is over the limit only while every sheddable load is off, and
-   each such interval is reported.
+   each such interval is reported once, whole, with its highest demand.
 5. If the critical loads alone never draw more than the limit, the rolling demand never goes over it.
 6. Every shed and restore is reported, and none that didn't happen.
 7. All the energy that the loads ask for is either served or counted as deferred.
+8. A load's count of sheds and its minutes off agree with the sheds and restores that are reported.
+9. The peaks are the highest rolling demands with and without the limiter, and the one with it is
+   never the higher.
 
 ## Other rules that a user would notice
 - The replay starts at 00:00 on day 1 with every load on. The minutes before it count as drawing

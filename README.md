@@ -48,7 +48,7 @@ That prints every shed and restore with its reason, the rolling demand, and a su
 `--limit` is in kW. `--hours` sets the period (24 by default), `--seed` chooses the profiles (1), and
 `--every` sets the minutes between demand readings (15). The peaks and the intervals over the limit
 always come from every minute. The exit code is 0 for a finished replay, even if it went over the
-limit, and 2 for a bad option or file.
+limit, 2 for a bad option or file, and 3 if the report couldn't be written in full.
 
 ## How the limiter decides
 
@@ -65,21 +65,47 @@ Deferred energy is what a load would have drawn while it was off. It isn't made 
 
 ## What's proved, and what's tested
 
-Proved of the replay's decisions and figures, for any loads and any demands:
-- A load that's shed stays off for at least its minimum off time.
-- While a load is off, so is every sheddable load of lower priority.
+**Proved of a whole replay,** for any loads, limit and length, and any demands within the loads'
+ratings. These are the claims below `Replay`, in [src/replay.stet](src/replay.stet), and `Overruns`.
+- A load that's shed stays off for at least its minimum off time, or until the period ends.
+- While a load is off, so is every sheddable load of lower priority. Within a minute, sheds are
+  listed from the lowest priority up and restores from the highest down, and the two never mix.
 - A critical load is never shed.
-- The rolling demand is over the limit only while every sheddable load is off, and the intervals
-  that are recorded cover exactly those minutes.
-- As long as the critical loads alone have stayed within the limit, so has the rolling demand. This
-  relies on no load asking for more than its rating, which is checked at run time.
-- Each shed and restore yields exactly one event, and there are no others.
-- What a load asks for is counted as deferred if it's off, and otherwise as served.
+- The rolling demand is the average of what the running loads drew in the last fifteen minutes. It's
+  over the limit only while every sheddable load is off.
+- The recorded intervals cover exactly the minutes that were over. They're in order, never touch or
+  overlap, and each has the highest rolling demand of its minutes.
+- As long as the critical loads alone have stayed within the limit, so has the rolling demand.
+- Each shed and restore yields exactly one event, and there are no others. A restore says how long
+  its load was really off.
+- Each load's count of sheds and its minutes off agree with the events. What it asks for is counted
+  as deferred while it's off, and otherwise as served.
+- Each peak is the highest rolling demand, with or without the limiter, at the first minute that
+  reached it. The limiter never makes the peak worse.
 
-Only tested:
-- That loads are shed no sooner, and restored no later, than described above. The limiter is
-  compared with a plain model on generated buildings.
-- The peaks, the figures in each reason, the profiles, and reading the file.
-- The printed report. The rules above are checked again from its text, on generated buildings.
+**Proved of each minute's decision,** in [src/limiter.stet](src/limiter.stet):
+- The reserve and the allowance are as described above.
+- A load is shed only if the draw is over the allowance with it on, and restored only if the draw
+  then fits under both the allowance and the limit. The event gives that draw.
+- If the running loads fit, no load is left off that has had its minimum off time, would fit, and
+  isn't waiting for a more important one.
 
-Arithmetic overflow is checked at run time.
+**Proved of the command's loop,** `print_replay` in [src/main.stet](src/main.stet): it replays the
+loads and the limit that it's given, one minute after another, each with that minute's demands, and
+makes the summary from the whole period. The proofs stop at the events and figures, before they're
+put into words.
+
+**Checked at run time,** where a failure stops the program:
+- That each demand is from nothing up to its load's rating. Nothing is proved about the noise, so
+  every demand is tested as it's made. It's proved that only such demands reach the replay.
+- Arithmetic overflow, and indexes.
+
+**Only tested:**
+- Reading the options and the file.
+- The profiles: that they're smooth, ask for at least 20% of the rating, and depend only on the
+  seed and the load.
+- Which of several loads of equal priority goes first. The limiter is compared with a plain model on
+  generated buildings.
+- The allowance that a reason quotes.
+- The printed report, including that each event is printed, and the rounding to kWh. On generated
+  buildings, the rules are checked again from its text, and every figure in it is worked out again.
