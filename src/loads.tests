@@ -18,6 +18,12 @@ test "a spreadsheet's export is read" {
     == [Load { name: "Pump", rating: 5, priority: 1, min_off: 10, is_critical: true }]
 }
 
+test "extra columns are ignored, even if they have the same heading" {
+  text = "name,Notes,rating_kw,Notes,priority,min_off_minutes,critical\nPump,roof,5,new,1,10,no\n"
+  expect parse(text)
+    == [Load { name: "Pump", rating: 5, priority: 1, min_off: 10, is_critical: false }]
+}
+
 test "a bad cell is refused with its column and line" {
   (row, message) = each(
     ("b,0,1,1,no", "rating_kw: must be above 0 and at most 1,000,000 kW"),
