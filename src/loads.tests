@@ -24,6 +24,53 @@ test "extra columns are ignored, even if they have the same heading" {
     == [Load { name: "Pump", rating: 5, priority: 1, min_off: 10, is_critical: false }]
 }
 
+// Few headings, so that they repeat. Some look like a load's own, or like each other.
+table Heading | cell: Str {
+  notes       | "Notes"
+  shouted     | " NOTES "
+  numbered    | "Notes (column 1)"
+  empty       | ""
+  blank       | " "
+  field       | "is_critical"
+  quoted      | "\"Make, \"\"model\"\"\""
+  wrapped     | "\"Last\nserviced\""
+}
+
+data Extra { heading: Heading, position: u8 }
+
+// A file with one load, as a spreadsheet might save it, with the extra columns among its own.
+fn sheet(extras: [Extra], priority: Str) -> Text {
+  var columns: List<(Str, Str)> = [
+    ("Name", "Pump"),
+    ("rating_kw", "5"),
+    (" priority", priority),
+    ("min_off_minutes", "10"),
+    ("CRITICAL", "no"),
+  ]
+
+  for extra in extras {
+    columns.insert(Int(extra.position) % (columns.size + 1), (extra.heading.cell, "yes"))
+  }
+
+  headings = columns.map(column => column.0).join(",")
+  cells = columns.map(column => column.1).join(",")
+  "\u{feff}\r\n{headings}\r\n{cells}\r\n"
+}
+
+test "extra columns change neither the loads nor a complaint" (extras: List<Extra>) {
+  expect parse(sheet(extras, "1"))
+    == [Load { name: "Pump", rating: 5, priority: 1, min_off: 10, is_critical: false }]
+
+  line = 3 + extras.count(extra => extra.heading is :wrapped)
+  expect complaint(sheet(extras, "high")) == "priority: must be a whole number, on line {line}"
+}
+
+test "a column that's used can't be given twice" {
+  heading = each("name", "Rating_kW", " priority", "min_off_minutes", "critical")
+  expect complaint("{heading},{header}1,a,1,1,1,no\n")
+    == "two columns have the same name, on line 1"
+}
+
 test "a bad cell is refused with its column and line" {
   (row, message) = each(
     ("b,0,1,1,no", "rating_kw: must be above 0 and at most 1,000,000 kW"),
