@@ -40,6 +40,7 @@
 - Power is exact to the watt, and the rolling demand is rounded up. Exactly at the limit isn't over.
   Energy is rounded to the nearest watt-hour for each load, and the totals add up those figures.
 - A rating or a limit is above 0 and at most 1,000,000 kW, and a period is at most 1,000,000 hours.
-- The columns may come in any order or case, and extra ones are ignored. Every cell is required, even
-  a critical load's priority and minimum off time, which have no effect. Names that differ only in
-  case are the same name. A file with no loads is refused.
+- The columns may come in any order or case. Extra ones are ignored, even if their headings repeat,
+  but a column that's used can't be given twice. Every cell of those is required, even a critical
+  load's priority and minimum off time, which have no effect. A file with no loads is refused.
+- Two loads can't have names that differ only in case.

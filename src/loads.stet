@@ -40,8 +40,9 @@ Problem is Shown {
 
 // Reads a CSV file that has a header, and a row for each load.
 pub fn parse(text: Str) -> List<Load> {
-  var reader = csv.named_reader(text, ',')
-  reader.rename_columns(name => name.trim().lower_ascii())
+  numbered = number_extra_columns(text)
+  var reader = csv.named_reader(numbered, ',')
+  reader.rename_columns(column_name)
   var loads = List<Load>(), names = Set<Text>()
   while reader.next() {
     load = reader.decode<Load>(csv.RecordOptions { trim_cells: true })
@@ -51,4 +52,23 @@ pub fn parse(text: Str) -> List<Load> {
 
   if loads.is_empty() { fail Problem.no_loads }
   loads
+}
+
+fn column_name(heading: Str) -> Text { heading.trim().lower_ascii() }
+
+// The reader refuses any heading that's repeated, which only matters for a column that's used. So
+// each of the others gets its position added, as in "Notes (column 6)".
+fn number_extra_columns(text: Str) -> Text {
+  var header = csv.reader(text, ','), changes = List<csv.Change>()
+  if not header.next() { return text }
+  used = csv.column_names<Load>()
+  for i, heading in header.row {
+    if not used.has(column_name(heading)) {
+      changes.push(:set(header.row_number, i, "{heading} (column {i + 1})"))
+    }
+  }
+
+  csv.with_changes(text, csv.Writer.for_programs(','), changes) catch csv.MissingRow(_) {
+    panic("the header was just read")
+  }
 }
