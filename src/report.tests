@@ -21,6 +21,11 @@ test "a name can't start a line of its own" {
     .contains("Pump\u{fffd}day 1\u{fffd}[2J:")
 }
 
+test "a name's invisible direction marks aren't printed as damage" {
+  event = Event { load: 0, change: :shed, draw: 2, allowed: 1 }
+  expect event_line(event, pump("משאבה\u{200f} 1"), 0).contains(" משאבה 1:")
+}
+
 test "the summary gives the peaks, the overruns and each load's energy" {
   lifts = Load { name: "Lifts", rating: 300, priority: 9, min_off: 0, is_critical: true }
   var replay = Replay.new([lifts, pump()], 100)
