@@ -51,6 +51,43 @@ test "a bad option or file is refused before anything is printed" with scenarios
   })
 }
 
+const printable: List<Text> = [" ", "é", "א"]
+
+// What might be in a name, most of which a report can't print as it is.
+const oddities: List<Text> = printable + [
+  "",
+  "\t",
+  "\n",
+  "\u{1b}",
+  "\u{85}",
+  "\u{61c}",
+  "\u{200e}",
+  "\u{200f}",
+  "\u{2028}",
+  "\u{202e}",
+  "\u{2066}",
+  "\u{fffd}",
+]
+
+test "each load has one name of its own, in both the timeline and the summary" with scenarios {
+  (first, second) = (oddities[each(0..oddities.size)], oddities[each(0..oddities.size)])
+  file = "name,rating_kw,priority,min_off_minutes,critical\n"
+    + "\"<{first}>\",100,1,0,no\n\"<{second}>\",100,2,0,no\n"
+  with_tool(() => {
+    scenarios.write_file("odd.csv", file)
+    result = run_command("odd.csv --limit 1 --hours 1")
+    if result.stderr.contains("an earlier load has the same name") {
+      // Two names that can be told apart in print are never refused.
+      expect first == second or not (printable.has(first) or printable.has(second))
+      return
+    }
+
+    // Each load is shed once, and then has a row.
+    names = result.stdout.split('<').list()[1..].map(rest => rest.cut('>').0)
+    expect names.size == 4 and names[..2] == names[2..] and names[0] != names[1]
+  })
+}
+
 // Changes one byte of a valid input, or truncates the input there.
 test "a damaged file is refused or replayed, with no panic or hang" (position: u16, new_byte: u8?) {
   var input = copy office
