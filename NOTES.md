@@ -43,4 +43,5 @@
 - The columns may come in any order or case. Extra ones are ignored, even if their headings repeat,
   but a column that's used can't be given twice. Every cell of those is required, even a critical
   load's priority and minimum off time, which have no effect. A file with no loads is refused.
-- Two loads can't have names that differ only in case.
+- A name is printed without its direction marks, and with U+FFFD for each control character. Two
+  loads can't have names that would be printed the same, or that differ only in case.

@@ -1,5 +1,6 @@
 // The building's loads, as the facility manager describes them.
 import csv
+import printf
 import unicode
 
 // Exact to the watt. The bound of a gigawatt is only there to keep sums of energy from overflowing.
@@ -8,7 +9,14 @@ pub type Kilowatts = Decimal(3)
 
 pub type Minutes = Int where it >= 0, "can't be negative"
 
-pub type Name = Text where not it.is_blank(), "can't be blank"
+pub type Name = Text where not it.is_blank() and not printed_name(it).is_blank(), "can't be blank"
+
+// A name as the report gives it. The invisible direction marks of Hebrew and Arabic text are left
+// out, and a control character is replaced, so that it can't break a line.
+pub fn printed_name(name: Str) -> Text {
+  unmarked = name.replace("\u{200e}", "").replace("\u{200f}", "").replace("\u{61c}", "")
+  printf.replace_control_chars(unmarked)
+}
 
 pub data Load {
   name: Name,
@@ -46,7 +54,8 @@ pub fn parse(text: Str) -> List<Load> {
   var loads = List<Load>(), names = Set<Text>()
   while reader.next() {
     load = reader.decode<Load>(csv.RecordOptions { trim_cells: true })
-    if not names.add(unicode.name_key(load.name)) { fail Problem.repeated_name(reader.line) }
+    key = unicode.name_key(printed_name(load.name))
+    if not names.add(key) { fail Problem.repeated_name(reader.line) }
     loads.push(load)
   }
 

@@ -79,6 +79,8 @@ test "a bad cell is refused with its column and line" {
     ("b,1,1.5,1,no", "priority: must be a whole number"),
     ("b,1,1,-1,no", "min_off_minutes: can't be negative"),
     (" ,1,1,1,no", "name: can't be blank"),
+    ("\u{200f},1,1,1,no", "name: can't be blank"),
+    ("a\u{200f},1,1,1,no", "name: an earlier load has the same name"),
     ("A,1,1,1,no", "name: an earlier load has the same name"),
     ("b,1,1,1", "a row has a different number of cells than the header"),
   )

@@ -1,13 +1,12 @@
 // Puts a replay into words.
-import printf
 import unicode
 import ./limiter { Event }
-import ./loads { Load }
+import ./loads { Load, printed_name }
 import ./replay { Replay, Tally }
 
 // A load is switched at the start of a minute.
 pub fn event_line(event: Event, load: Load, minute: Int) -> Text {
-  name = printf.replace_control_chars(load.name)
+  name = printed_name(load.name)
   (draw, allowed) = (kilowatts(event.draw), kilowatts(event.allowed))
   what = match event.change {
     :shed if event.allowed <= 0 =>
@@ -72,7 +71,7 @@ fn energy_section(replay: Replay) -> Text {
 
 fn energy_row(load: Load, tally: Tally) -> List<Text> {
   [
-    load.name,
+    printed_name(load.name),
     if load.is_critical { "critical" } else { "{load.priority}" },
     "{tally.sheds}",
     "{tally.minutes_off}",
