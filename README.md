@@ -86,7 +86,8 @@ ratings. These are the claims below `Replay`, in [src/replay.stet](src/replay.st
 **Proved of each minute's decision,** in [src/limiter.stet](src/limiter.stet):
 - The reserve and the allowance are as described above.
 - A load is shed only if the draw is over the allowance with it on, and restored only if the draw
-  then fits under both the allowance and the limit. The event gives that draw.
+  then fits under both the allowance and the limit. The event gives that draw, and the figure
+  that it was held against.
 - If the running loads fit, no load is left off that has had its minimum off time, would fit, and
   isn't waiting for a more important one.
 
@@ -106,6 +107,5 @@ put into words.
   seed and the load.
 - Which of several loads of equal priority goes first. The limiter is compared with a plain model on
   generated buildings.
-- The allowance that a reason quotes.
 - The printed report, including that each event is printed, and the rounding to kWh. On generated
   buildings, the rules are checked again from its text, and every figure in it is worked out again.

@@ -118,8 +118,16 @@ pub fn Limiter.step(edit self, demands: [Int]) -> List<Event> {
     }
   }
 
-  // The draw that an event gives as its reason is the real one.
+  // The draw and the allowance that an event gives as its reason are the real ones.
   claim gives_true_draws(result, served(old @switches, demands), demands)
+  claim every event in result {
+    event.allowed
+      == if event.change is :shed {
+        (old @window).allowance(@limit, @reserve)
+      } else {
+        min((old @window).allowance(@limit, @reserve), @limit)
+      }
+  }
 
   // A minute with no sheds leaves no load off that could have been restored.
   claim if served(old @switches, demands) <= (old @window).allowance(@limit, @reserve) {
@@ -179,7 +187,7 @@ fn Limiter.shed_down_to(edit self, allowed: Int, demands: [Int]) -> List<Event> 
   }
 
   claim reports(result, old @switches, @switches)
-  claim every event in result { event.draw > allowed }
+  claim every event in result { event.draw > allowed and event.allowed == allowed }
   claim gives_true_draws(result, served(old @switches, demands), demands)
   claim is_in_order(result, @loads)
 
@@ -235,7 +243,7 @@ fn Limiter.restore_up_to(edit self, allowed: Int, demands: [Int]) -> List<Event>
 
   claim reports(result, old @switches, @switches)
   claim gives_true_draws(result, served(old @switches, demands), demands)
-  claim every event in result { event.draw <= allowed }
+  claim every event in result { event.draw <= allowed and event.allowed == allowed }
   claim every i in 0..@loads.size {
     if @has_rested(i) and not @is_outranked(i) { served(@switches, demands) + demands[i] > allowed }
   }
