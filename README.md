@@ -90,6 +90,8 @@ ratings. These are the claims below `Replay`, in [src/replay.stet](src/replay.st
   that it was held against.
 - If the running loads fit, no load is left off that has had its minimum off time, would fit, and
   isn't waiting for a more important one.
+- Among loads of equal priority, none is left on that had been on longer than one that's shed. None
+  that has rested and would fit is left off for one that had been off for less time.
 
 **Proved of the command's loop,** `print_replay` in [src/main.stet](src/main.stet): it replays the
 loads and the limit that it's given, one minute after another, each with that minute's demands, and
@@ -105,7 +107,7 @@ put into words.
 - Reading the options and the file.
 - The profiles: that they're smooth, ask for at least 20% of the rating, and depend only on the
   seed and the load.
-- Which of several loads of equal priority goes first. The limiter is compared with a plain model on
-  generated buildings.
+- That the file's order settles any other tie, and the order in which loads of equal priority are
+  listed within a minute. The limiter is compared with a plain model on generated buildings.
 - The printed report, including that each event is printed, and the rounding to kWh. On generated
   buildings, the rules are checked again from its text, and every figure in it is worked out again.

@@ -94,6 +94,31 @@ pub fn Limiter.step(edit self, demands: [Int]) -> List<Event> {
   // Sheds go from the lowest priority up, restores from the highest down, and they never mix.
   claim is_in_order(result, @loads)
 
+  // Equals take turns. None that's left on had been on longer than one that was shed.
+  claim every event in result {
+    every i, load in @loads {
+      if event.change is :shed
+          and load.priority == @loads[event.load].priority
+          and not load.is_critical
+          and not @switches[i].is_off {
+        (old @switches)[event.load].since <= @switches[i].since
+      }
+    }
+  }
+
+  // None that has rested and would fit is passed over for one that was off for less time.
+  claim every event in result {
+    every i, load in @loads {
+      if event.change is :restore(minutes_off)
+          and load.priority == @loads[event.load].priority
+          and @switches[i].is_off
+          and old @now - @switches[i].since >= load.min_off
+          and event.draw - demands[event.load] + demands[i] <= event.allowed {
+        old @now - @switches[i].since <= minutes_off
+      }
+    }
+  }
+
   // A restore says how long its load was off.
   claim every event in result {
     if event.change is :restore(minutes_off) {
@@ -190,6 +215,13 @@ fn Limiter.shed_down_to(edit self, allowed: Int, demands: [Int]) -> List<Event> 
   claim every event in result { event.draw > allowed and event.allowed == allowed }
   claim gives_true_draws(result, served(old @switches, demands), demands)
   claim is_in_order(result, @loads)
+  claim every event in result {
+    every i, load in @loads {
+      if @can_shed(i) and load.priority == @loads[event.load].priority {
+        (old @switches)[event.load].since <= @switches[i].since
+      }
+    }
+  }
 
   var events = List<Event>()
   loop {
@@ -218,7 +250,9 @@ fn Limiter.next_to_shed(self) -> Size? {
   claim if result is none { @is_all_shed() }
   claim if result is some(chosen) {
     chosen < @loads.size and @can_shed(chosen) and every i, load in @loads {
-      if @can_shed(i) { @loads[chosen].priority <= load.priority }
+      if @can_shed(i) {
+        (@loads[chosen].priority, @switches[chosen].since) <= (load.priority, @switches[i].since)
+      }
     }
   }
 
@@ -254,6 +288,16 @@ fn Limiter.restore_up_to(edit self, allowed: Int, demands: [Int]) -> List<Event>
       and minutes_off == @now - (old @switches)[event.load].since
   }
 
+  claim every event in result {
+    every i, load in @loads {
+      if @has_rested(i)
+          and load.priority == @loads[event.load].priority
+          and event.draw - demands[event.load] + demands[i] <= allowed {
+        (old @switches)[event.load].since <= @switches[i].since
+      }
+    }
+  }
+
   var events = List<Event>()
   loop {
     invariant reports(events, old @switches, @switches)
@@ -287,6 +331,14 @@ fn Limiter.next_to_restore(self, room: Int, demands: [Int]) -> Size? {
   claim if result is some(chosen) {
     every i, load in @loads {
       if @switches[i].is_off { load.priority <= @loads[chosen].priority }
+    }
+  }
+
+  claim if result is some(chosen) {
+    every i, load in @loads {
+      if @has_rested(i) and load.priority == @loads[chosen].priority and demands[i] <= room {
+        @switches[chosen].since <= @switches[i].since
+      }
     }
   }
 
