@@ -45,17 +45,21 @@ That prints every shed and restore with its reason, the rolling demand, and a su
     Car chargers west          1      0            0      31.521         0.000
     Total                                                388.920        10.477
 
+The draw in a shed or a restore is the whole building's, with that load on.
+
 `--limit` is in kW. `--hours` sets the period (24 by default), `--seed` chooses the profiles (1), and
 `--every` sets the minutes between demand readings (15). The peaks and the intervals over the limit
 always come from every minute. The exit code is 0 for a finished replay, even if it went over the
-limit, 2 for a bad option or file, and 3 if the report couldn't be written in full.
+limit, 2 for a bad option or file, and 3 if the report couldn't be written in full (or 141 if it
+was piped to a program that stopped reading).
 
 ## How the limiter decides
 
 Each minute, it works out how much the window allows: the most that the building can draw now and
 still have a reserve for each of the next fourteen minutes. The reserve is 90% of the limit, or the
 critical loads' ratings if they come to more, up to the whole limit. So a short burst can be ridden
-out, but can't use up the room that the important loads will need.
+out, but can't use up the room that the important loads will need. If the critical loads' ratings
+come to the whole limit, there's no room for a burst at all.
 
 If the running loads ask for more than that, it sheds them from the lowest priority up until the
 rest fit. Otherwise it restores loads from the highest priority down, once each has had its minimum
@@ -75,7 +79,8 @@ ratings. These are the claims below `Replay`, in [src/replay.stet](src/replay.st
   over the limit only while every sheddable load is off.
 - The recorded intervals cover exactly the minutes that were over. They're in order, never touch or
   overlap, and each has the highest rolling demand of its minutes.
-- As long as the critical loads alone have stayed within the limit, so has the rolling demand.
+- As long as the critical loads alone have drawn no more than the limit in any one minute, the
+  rolling demand has stayed within it. It isn't enough that their average has.
 - Each shed and restore yields exactly one event, and there are no others. A restore says how long
   its load was really off.
 - Each load's count of sheds and its minutes off agree with the events. What it asks for is counted
@@ -105,6 +110,7 @@ put into words.
 
 **Only tested:**
 - Reading the options and the file.
+- That a replay finishes. The proofs say what it gives when it does.
 - The profiles: that they're smooth, ask for at least 20% of the rating, and depend only on the
   seed and the load.
 - That the file's order settles any other tie, and the order in which loads of equal priority are
