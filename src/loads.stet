@@ -9,6 +9,10 @@ pub type Kilowatts = Decimal(3)
 
 pub type Minutes = Int where it >= 0, "can't be negative"
 
+pub type Percent = Int where 0 <= it <= 100
+
+pub type Wait = Int where 1 <= it <= 10_080
+
 pub type Name = Text where not it.is_blank() and not printed_name(it).is_blank(), "can't be blank"
 
 // A name as the report gives it. The invisible direction marks of Hebrew and Arabic text are left
@@ -24,11 +28,16 @@ pub data Load {
   priority: Int,  // The lowest is shed first.
   min_off: Minutes,
   is_critical: Bool,
+  catch_up_percent: Percent? = none,
+  catch_up_minutes: Wait? = none,  // How long owed energy can wait, or none for forever.
 }
 
 Load is csv.Csv {
   rating as "rating_kw", min_off as "min_off_minutes", is_critical as "critical"
 }
+
+// How much of its deferred energy a load comes to owe. A blank cell is 0.
+pub fn Load.percent_owed(self) -> Percent { @catch_up_percent else 0 }
 
 // Whether `demands` has an entry for each load, in watts, from nothing up to its rating.
 pub spec fn are_within_ratings(demands: [Int], loads: [Load]) -> Bool {
@@ -52,8 +61,13 @@ pub fn parse(text: Str) -> List<Load> {
   var reader = csv.named_reader(numbered, ',')
   reader.rename_columns(column_name)
   var loads = List<Load>(), names = Set<Text>()
+  options = csv.RecordOptions {
+    allow_missing: ["catch_up_percent", "catch_up_minutes"],
+    trim_cells: true,
+  }
+
   while reader.next() {
-    load = reader.decode<Load>(csv.RecordOptions { trim_cells: true })
+    load = reader.decode<Load>(options)
     key = unicode.name_key(printed_name(load.name))
     if not names.add(key) { fail Problem.repeated_name(reader.line) }
     loads.push(load)

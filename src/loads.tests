@@ -87,6 +87,43 @@ test "a bad cell is refused with its column and line" {
   expect complaint("{header}a,1,1,1,no\n{row}\n") == "{message}, on line 3"
 }
 
+const catch_up_header = "Catch_Up_Percent, catch_up_minutes,{header}"
+
+fn catch_up_cells(text: Str) -> List<(Int, Int?)> {
+  parse(text).map(load => (load.percent_owed(), load.catch_up_minutes))
+}
+
+test "the catch-up cells may be blank" {
+  rows = "100,10080,a,1,1,1,no\n0,1,b,1,1,1,no\n,,c,1,1,1,no\n , ,d,1,1,1,no\n"
+  expect catch_up_cells(catch_up_header + rows) == [(100, 10_080), (0, 1), (0, none), (0, none)]
+}
+
+test "a missing catch-up column counts as blank cells" {
+  expect catch_up_cells("{header}a,1,1,1,no\n") == [(0, none)]
+  expect catch_up_cells("catch_up_percent,{header}60,a,1,1,1,no\n") == [(60, none)]
+  expect catch_up_cells("catch_up_minutes,{header}30,a,1,1,1,no\n") == [(0, 30)]
+}
+
+test "a bad catch-up cell is refused, even for a critical load" {
+  (cells, message) = each(
+    ("101,", "catch_up_percent: must be 0 to 100"),
+    ("-1,", "catch_up_percent: must be 0 to 100"),
+    ("1.5,", "catch_up_percent: must be a whole number"),
+    ("50%,", "catch_up_percent: must be a whole number"),
+    ("100,0", "catch_up_minutes: must be 1 to 10080"),
+    (",10081", "catch_up_minutes: must be 1 to 10080"),
+    (",forever", "catch_up_minutes: must be a whole number"),
+  )
+  critical = each("yes", "no")
+  expect complaint("{catch_up_header}{cells},a,1,1,1,{critical}\n") == "{message}, on line 2"
+}
+
+test "a catch-up column can't be given twice" {
+  heading = each("catch_up_percent", " CATCH_UP_MINUTES")
+  expect complaint("{heading},{catch_up_header}1,1,1,a,1,1,1,no\n")
+    == "two columns have the same name, on line 1"
+}
+
 test "a load is never assumed to be sheddable" {
   expect complaint("{header}a,1,1,1,\n")
     == "critical: is empty, but must be true or false, on line 2"

@@ -15,10 +15,12 @@ type Spacing = Int where it >= 1, "must be at least 1"
 
 // Replays a building's loads through a demand limiter, and prints what it would have done.
 data Options {
-  file: cli.File,  // CSV with the columns name, rating_kw, priority, min_off_minutes and critical
-  limit: Kilowatts,  // the limit on the rolling 15-minute demand
-  seed: u64 = 1,  // chooses the load profiles
-  hours: Hours = 24,  // the length of the period
+  // CSV with the columns name, rating_kw, priority, min_off_minutes and critical, and optionally
+  // catch_up_percent and catch_up_minutes
+  file: cli.File,
+  limit: Kilowatts,       // the limit on the rolling 15-minute demand
+  seed: u64 = 1,          // chooses the load profiles
+  hours: Hours = 24,      // the length of the period
   spacing: Spacing = 15,  // how often to print the rolling demand
 }
 
