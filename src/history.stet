@@ -3,8 +3,14 @@
 import ./limiter { Event }
 import ./loads { Load }
 
-// What each load asked for in one minute, which were off, and the events that the replay gave.
-pub spec data Minute { demands: List<Int>, off: List<Bool>, events: List<Event> }
+// What each load's profile asked for in one minute, the catch-up that it asked for on top of that,
+// which loads were off, and the events that the replay gave.
+pub spec data Minute {
+  demands: List<Int>,
+  catch_ups: List<Int>,
+  off: List<Bool>,
+  events: List<Event>,
+}
 
 pub spec fn Minute.is_off(self, load: Int) -> Bool { @off.get(load) else false }
 
@@ -24,14 +30,26 @@ pub spec fn Minute.reports(self, load: Int, off_before: Bool) -> Bool {
 
 pub spec fn Minute.demand(self, load: Int) -> Int { @demands.get(load) else 0 }
 
+pub spec fn Minute.catch_up(self, load: Int) -> Int { @catch_ups.get(load) else 0 }
+
+// What a load comes to owe: its percent of what it defers, rounded down.
+pub spec fn Minute.debt(self, load: Int, percent: Int) -> Int {
+  if @is_off(load) { @demand(load) * percent / 100 } else { 0 }
+}
+
 // What the loads that are on draw between them.
 pub spec fn Minute.draw(self) -> Int {
-  range_list(0, @demands.size).sum(i => if @is_off(i) { 0 } else { @demand(i) })
+  range_list(0, @demands.size).sum(i => if @is_off(i) { 0 } else { @demand(i) + @catch_up(i) })
 }
 
 // What the critical loads ask for between them.
 pub spec fn Minute.critical_demand(self, loads: [Load]) -> Int {
   range_list(0, loads.size).sum(i => if loads[i].is_critical { @demand(i) } else { 0 })
+}
+
+// Whether no sheddable load has a percent above 0.
+pub spec fn none_catch_up(loads: [Load]) -> Bool {
+  every load in loads { load.is_critical or (load.catch_up_percent else 0) == 0 }
 }
 
 // Every load is on before the first minute.

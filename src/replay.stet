@@ -1,14 +1,16 @@
 // Runs the limiter through a period, and keeps the figures that the report needs. All power is in
 // watts, and all energy in watt-minutes.
+import ./backlog { Backlog }
 import ./history {
-  Minute, draws, ends_with_window, has_been_off_since, rolling, unlimited_draws, was_off,
+  Minute, draws, ends_with_window, has_been_off_since, none_catch_up, rolling, unlimited_draws,
+  was_off,
 }
 import ./limiter { Event, Limiter }
 import ./loads { Kilowatts, Load, are_within_ratings }
 import ./overruns { Overruns }
 import ./window { Window }
 
-// What has happened to one load so far.
+// What has happened to one load so far. Catch-up is neither served nor deferred.
 pub data Tally { served: Int = 0, deferred: Int = 0, minutes_off: Int = 0, sheds: Int = 0 }
 
 // The highest rolling demand so far, and the first minute that reached it.
@@ -21,10 +23,11 @@ pub type Replay {
   pub readonly unlimited_peak: Peak = Peak {},
   pub readonly overruns: Overruns,
   pub readonly tallies: List<Tally>,
+  pub readonly backlogs: List<Backlog>,
   pub readonly history: ProofOnly<List<Minute>> = proof_only([]),
 }
   claim @history.size == @limiter.now
-  claim @tallies.size == @limiter.loads.size
+  claim @tallies.size == @limiter.loads.size and @backlogs.size == @limiter.loads.size
   claim @overruns.now == @limiter.now and @overruns.limit == @limiter.limit
 
   // The history ends as the limiter's switches stand.
@@ -103,30 +106,61 @@ pub type Replay {
       and tally.minutes_off == @history.count(minute => minute.is_off(i))
   }
 
-  // What a load asks for is deferred if it's off, and otherwise served.
+  // What a load's profile asks for is deferred if the load is off, and otherwise served.
   claim every i, tally in @tallies {
     tally.deferred == @history.sum(minute => if minute.is_off(i) { minute.demand(i) } else { 0 })
       and tally.served + tally.deferred == @history.sum(minute => minute.demand(i))
+  }
+
+  // A load comes to owe its percent of what it defers, and makes up its catch-up only while it's
+  // on.
+  claim every i, load in @limiter.loads {
+    @backlogs[i].wait == load.catch_up_minutes
+      and @backlogs[i].debts == @history.map(minute => minute.debt(i, load.catch_up_percent else 0))
+      and @backlogs[i].made_up
+        == @history.sum(minute => if minute.is_off(i) { 0 } else { minute.catch_up(i) })
+  }
+
+  // Catch-up never takes a load above its rating.
+  claim every minute in @history {
+    every i, load in @limiter.loads {
+      0 <= minute.catch_up(i) <= load.rating.units - minute.demand(i)
+    }
+  }
+
+  // A load that's critical, or whose percent is 0, never owes anything.
+  claim every i, load in @limiter.loads {
+    if load.is_critical or (load.catch_up_percent else 0) == 0 { @backlogs[i].owed == 0 }
   }
 
   // The peaks are those of the rolling demand, with and without the limiter.
   claim ends_with_window(unlimited_draws(@history), @unlimited.draws)
   claim @peak.is_peak_of(draws(@history)) and @unlimited_peak.is_peak_of(unlimited_draws(@history))
 
-  // The limiter never makes the peak worse.
-  claim every at, draw in @limiter.window.draws { 0 <= draw <= @unlimited.draws[at] }
-  claim @peak.demand <= @unlimited_peak.demand
+  // Without catch-up, the limiter never makes the peak worse.
+  claim every draw in @limiter.window.draws { draw >= 0 }
+  claim if none_catch_up(@limiter.loads) {
+    (every at, draw in @limiter.window.draws { draw <= @unlimited.draws[at] })
+      and @peak.demand <= @unlimited_peak.demand
+  }
 
 pub fn Replay.new(take loads: List<Load>, limit: Kilowatts) -> Replay {
   claim result.limiter.loads == old loads and result.limiter.limit == limit.units
   claim result.history.size == 0
 
   tallies = List.filled(loads.size, Tally {})
+  backlogs = loads.map(load => Backlog.new(load.catch_up_minutes))
   overruns = Overruns.new(limit.units)
-  Replay { limiter: Limiter.new(loads, limit), unlimited: Window.new(), overruns, tallies }
+  Replay {
+    limiter: Limiter.new(loads, limit),
+    unlimited: Window.new(),
+    overruns,
+    tallies,
+    backlogs,
+  }
 }
 
-// Replays one minute, in which each load asks for its entry in `demands`.
+// Replays one minute, in which each load's profile asks for its entry in `demands`.
 pub fn Replay.step(edit self, demands: [Int]) -> List<Event> {
   require demands.size == @tallies.size
   proved require are_within_ratings(demands, @limiter.loads)
@@ -136,6 +170,17 @@ pub fn Replay.step(edit self, demands: [Int]) -> List<Event> {
   claim @history.size == old @history.size + 1 and (old @history).is_prefix_of(@history)
   claim @history.last() is some(minute) and minute.demands == demands and minute.events == result
 
+  // A load that begins the minute on asks for all that it owes, up to its rating, and one that
+  // begins it off has no catch-up.
+  claim @history.last() is some(minute) and every i, load in @limiter.loads {
+    minute.catch_up(i)
+      == if was_off(old @history, old @history.size - 1, i) {
+        0
+      } else {
+        min((old @backlogs)[i].owed, load.rating.units - demands[i])
+      }
+  }
+
   // A restore says how long its load was off.
   claim every event in result {
     if event.change is :restore(minutes_off) {
@@ -144,7 +189,9 @@ pub fn Replay.step(edit self, demands: [Int]) -> List<Event> {
   }
 
   minute = @limiter.now
-  events = @limiter.step(demands)
+  catch_ups = List.filled_by(demands.size, i => @catch_up(i, demands[i]))
+  asked = List.filled_by(demands.size, i => demands[i] + catch_ups[i])
+  events = @limiter.step(asked)
   @unlimited.push(demands.sum())
 
   demand = @limiter.window.average()
@@ -152,10 +199,17 @@ pub fn Replay.step(edit self, demands: [Int]) -> List<Event> {
   @peak.raise(demand, minute)
   @unlimited_peak.raise(@unlimited.average(), minute)
   for i, edit tally in @tallies { tally.add(demands[i], @limiter.switches[i], minute) }
+  for i, edit backlog in @backlogs {
+    if @limiter.switches[i].is_off {
+      backlog.record(debt: demands[i] * @limiter.loads[i].percent_owed() / 100, made_up: 0)
+    } else {
+      backlog.record(debt: 0, made_up: catch_ups[i])
+    }
+  }
 
   // The rest is only for the proof. The events and the tallies agree with this minute's record.
   spec off = @limiter.switches.map(switch => switch.is_off)
-  spec latest = Minute { demands, off, events }
+  spec latest = Minute { demands, catch_ups, off, events }
   prove every i, before in old @limiter.switches { latest.reports(i, before.is_off) } by {
     events_match(latest, old @limiter.switches, @limiter.switches, i)
   }
@@ -168,24 +222,35 @@ pub fn Replay.step(edit self, demands: [Int]) -> List<Event> {
   @history = proof_only(@history + [latest])
 
   // Both windows move on with the history.
-  prove latest.draw() == limiter.served(@limiter.switches, demands)
+  prove latest.draw() == limiter.served(@limiter.switches, asked)
   prove draws(@history) == draws(old @history) + [latest.draw()]
   proof window_slides(draws(old @history), old @limiter.window.draws, latest.draw())
   prove unlimited_draws(@history) == unlimited_draws(old @history) + [demands.sum()]
   proof window_slides(unlimited_draws(old @history), old @unlimited.draws, demands.sum())
 
-  // The limiter only ever takes away from a minute's draw.
-  prove 0 <= latest.draw() <= demands.sum()
-  prove @limiter.window.draws.sum() <= @unlimited.draws.sum() by {
+  // Without catch-up, the limiter only ever takes away from a minute's draw.
+  prove 0 <= latest.draw()
+  prove if none_catch_up(@limiter.loads) { latest.draw() <= demands.sum() }
+  prove if none_catch_up(@limiter.loads) {
+    @limiter.window.draws.sum() <= @unlimited.draws.sum()
+  } by {
     less_on_each_minute(@limiter.window.draws, @unlimited.draws)
   }
 
-  prove @peak.demand <= @unlimited_peak.demand
+  prove if none_catch_up(@limiter.loads) { @peak.demand <= @unlimited_peak.demand }
 
   // If the critical loads fit, the limiter keeps the limit, and so no interval is added.
-  proof critical_demand_fits(latest, @limiter.loads, @limiter.limit)
+  proof critical_demand_fits(latest, asked, @limiter.loads, @limiter.limit)
   prove if demand <= @limiter.limit { @overruns.intervals == old @overruns.intervals }
   events
+}
+
+// What a load asks for in the coming minute, on top of its profile's `demand`.
+fn Replay.catch_up(self, load: Size, demand: Int) -> Int {
+  require load < @backlogs.size
+
+  if @limiter.switches[load].is_off { return 0 }
+  min(@backlogs[load].owed, @limiter.loads[load].rating.units - demand)
 }
 
 fn Peak.raise(edit self, demand: Int, minute: Int) {
@@ -225,11 +290,13 @@ proof fn window_slides(powers: [Int], window: [Int], next: Int) {
 }
 
 // The rule's condition on a minute is the one that the limiter's own claim needs.
-proof fn critical_demand_fits(minute: Minute, loads: [Load], limit: Int) {
-  require are_within_ratings(minute.demands, loads)
-  claim if minute.critical_demand(loads) <= limit {
-    limiter.is_manageable(loads, minute.demands, limit)
+proof fn critical_demand_fits(minute: Minute, asked: [Int], loads: [Load], limit: Int) {
+  require are_within_ratings(asked, loads)
+  require every i, load in loads {
+    if load.is_critical { asked[i] == minute.demand(i) }
   }
+
+  claim if minute.critical_demand(loads) <= limit { limiter.is_manageable(loads, asked, limit) }
 }
 
 // A window that has no more than another in any minute has no more in all.
