@@ -6,7 +6,8 @@ import ./window { Window }
 // `since` is the minute in which the load was last switched, or -1 if it never has been.
 pub data Switch { is_off: Bool = false, since: Int = -1 }
 
-pub type Change = shed | restore(minutes_off: Int)
+// A shed says how much of its draw is catch-up.
+pub type Change = shed(catch_up: Int) | restore(minutes_off: Int)
 
 // A change, with its reason. `draw` is what the building draws with the load on, which is more than
 // `allowed` for a shed, and within it for a restore.
@@ -57,9 +58,10 @@ fn reserve_for(loads: [Load], limit: Kilowatts) -> Int {
   critical.clamp(limit.units * 9 / 10, limit.units)
 }
 
-// Decides one minute, in which each load asks for its entry in `demands`.
-pub fn Limiter.step(edit self, demands: [Int]) -> List<Event> {
-  require demands.size == @loads.size
+// Decides one minute, in which each load asks for its entry in `demands`. `catch_ups` says how
+// much of each is catch-up, which is only quoted, and has no part in the decision.
+pub fn Limiter.step(edit self, demands: [Int], catch_ups: [Int]) -> List<Event> {
+  require demands.size == @loads.size and catch_ups.size == @loads.size
   claim @loads == old @loads and @limit == old @limit and @now == old @now + 1
 
   // The window records what the loads that are left on really draw.
@@ -97,7 +99,7 @@ pub fn Limiter.step(edit self, demands: [Int]) -> List<Event> {
   // Equals take turns. None that's left on had been on longer than one that was shed.
   claim every event in result {
     every i, load in @loads {
-      if event.change is :shed
+      if event.change is :shed(_)
           and load.priority == @loads[event.load].priority
           and not load.is_critical
           and not @switches[i].is_off {
@@ -133,7 +135,7 @@ pub fn Limiter.step(edit self, demands: [Int]) -> List<Event> {
 
   // Shedding stops as soon as the draw fits.
   claim every event in result {
-    if event.change is :shed { event.draw > (old @window).allowance(@limit, @reserve) }
+    if event.change is :shed(_) { event.draw > (old @window).allowance(@limit, @reserve) }
   }
 
   // A restore fits under both the allowance and the limit.
@@ -147,12 +149,15 @@ pub fn Limiter.step(edit self, demands: [Int]) -> List<Event> {
   claim gives_true_draws(result, served(old @switches, demands), demands)
   claim every event in result {
     event.allowed
-      == if event.change is :shed {
+      == if event.change is :shed(_) {
         (old @window).allowance(@limit, @reserve)
       } else {
         min((old @window).allowance(@limit, @reserve), @limit)
       }
   }
+
+  // So is the catch-up that a shed quotes.
+  claim gives_true_catch_ups(result, served(old @switches, catch_ups), catch_ups)
 
   // A minute with no sheds leaves no load off that could have been restored.
   claim if served(old @switches, demands) <= (old @window).allowance(@limit, @reserve) {
@@ -168,7 +173,7 @@ pub fn Limiter.step(edit self, demands: [Int]) -> List<Event> {
 
   allowance = @window.allowance(@limit, @reserve)
   events = if @draw(demands) > allowance {
-    @shed_down_to(allowance, demands)
+    @shed_down_to(allowance, demands, catch_ups)
   } else {
     // A restore that took the draw over the limit would only be shed again a few minutes later.
     @restore_up_to(min(allowance, @limit), demands)
@@ -202,8 +207,8 @@ fn Limiter.draw(self, demands: [Int]) -> Int {
   total
 }
 
-fn Limiter.shed_down_to(edit self, allowed: Int, demands: [Int]) -> List<Event> {
-  require demands.size == @loads.size
+fn Limiter.shed_down_to(edit self, allowed: Int, demands: [Int], catch_ups: [Int]) -> List<Event> {
+  require demands.size == @loads.size and catch_ups.size == @loads.size
   claim identical(self, Limiter { ..old self, switches: @switches })
   claim served(@switches, demands) <= allowed or @is_all_shed()
   claim every i, switch in @switches {
@@ -214,6 +219,7 @@ fn Limiter.shed_down_to(edit self, allowed: Int, demands: [Int]) -> List<Event> 
   claim reports(result, old @switches, @switches)
   claim every event in result { event.draw > allowed and event.allowed == allowed }
   claim gives_true_draws(result, served(old @switches, demands), demands)
+  claim gives_true_catch_ups(result, served(old @switches, catch_ups), catch_ups)
   claim is_in_order(result, @loads)
   claim every event in result {
     every i, load in @loads {
@@ -223,13 +229,14 @@ fn Limiter.shed_down_to(edit self, allowed: Int, demands: [Int]) -> List<Event> 
     }
   }
 
-  var events = List<Event>()
+  var events = List<Event>(), catch_up = @draw(catch_ups)
   loop {
     invariant reports(events, old @switches, @switches)
+    invariant catch_up == draw_after(events, served(old @switches, catch_ups), catch_ups)
     invariant served(@switches, demands)
       == draw_after(events, served(old @switches, demands), demands)
     invariant every event in events {
-      event.change is :shed and every i, load in @loads {
+      event.change is :shed(_) and every i, load in @loads {
         if @can_shed(i) { @loads[event.load].priority <= load.priority }
       }
     }
@@ -240,7 +247,8 @@ fn Limiter.shed_down_to(edit self, allowed: Int, demands: [Int]) -> List<Event> 
     spec before = @switches
     @switches[load] = Switch { is_off: true, since: @now }
     proof one_switch_changes_the_draw(before, @switches, demands, load)
-    events.push(Event { load, change: :shed, draw, allowed })
+    events.push(Event { load, change: :shed(catch_up), draw, allowed })
+    catch_up -= catch_ups[load]
   }
 }
 
@@ -394,7 +402,7 @@ spec fn ratings(loads: [Load]) -> [Int] { loads.map(load => load.rating.units) }
 pub spec fn reports(events: [Event], before: [Switch], after: [Switch]) -> Bool {
   before.size == after.size
     and (every event in events {
-      event.load < after.size and (event.change is :shed) == after[event.load].is_off
+      event.load < after.size and (event.change is :shed(_)) == after[event.load].is_off
     })
     and (every i, switch in after {
       events.count(event => event.load == i)
@@ -406,8 +414,8 @@ pub spec fn reports(events: [Event], before: [Switch], after: [Switch]) -> Bool 
 pub spec fn is_in_order(events: [Event], loads: [Load]) -> Bool {
   (every event in events { event.load < loads.size }) and every i, later in events {
     every earlier in events[..i] {
-      if earlier.change is :shed {
-        later.change is :shed and loads[earlier.load].priority <= loads[later.load].priority
+      if earlier.change is :shed(_) {
+        later.change is :shed(_) and loads[earlier.load].priority <= loads[later.load].priority
       } else {
         later.change is :restore(_) and loads[earlier.load].priority >= loads[later.load].priority
       }
@@ -419,14 +427,21 @@ pub spec fn is_in_order(events: [Event], loads: [Load]) -> Bool {
 pub spec fn gives_true_draws(events: [Event], start: Int, demands: [Int]) -> Bool {
   every i, event in events {
     event.draw
-      == draw_after(events[..if event.change is :shed { i } else { i + 1 }], start, demands)
+      == draw_after(events[..if event.change is :shed(_) { i } else { i + 1 }], start, demands)
+  }
+}
+
+// Whether each shed gives the catch-up in its draw, if there was `start` of it before them all.
+pub spec fn gives_true_catch_ups(events: [Event], start: Int, catch_ups: [Int]) -> Bool {
+  every i, event in events {
+    if event.change is :shed(catch_up) { catch_up == draw_after(events[..i], start, catch_ups) }
   }
 }
 
 spec fn draw_after(events: [Event], start: Int, demands: [Int]) -> Int {
   start + events.sum(event => {
     demand = demands.get(event.load) else 0
-    if event.change is :shed { -demand } else { demand }
+    if event.change is :shed(_) { -demand } else { demand }
   })
 }
 

@@ -13,8 +13,8 @@ fn Limiter.run(edit self, minutes: Int, demands: [Int]) -> List<Text> {
   var lines = List<Text>()
   for _ in 0..minutes {
     now = @now
-    for event in @step(demands) {
-      verb = if event.change is :shed { "shed" } else { "restore" }
+    for event in @step(demands, demands.map(_ => 0)) {
+      verb = if event.change is :shed(_) { "shed" } else { "restore" }
       lines.push("{now}: {verb} {event.load}")
     }
   }
@@ -37,9 +37,17 @@ test "a short burst is ridden out, and a longer one isn't" {
 
 test "loads are shed from the lowest priority up, and only until the rest fit" {
   var limiter = Limiter.new([sheddable(3), sheddable(-1), sheddable(2)], 0.1)
-  expect limiter.step([100, 100, 200]) == [
-    Event { load: 1, change: :shed, draw: 400, allowed: 240 },
-    Event { load: 2, change: :shed, draw: 300, allowed: 240 },
+  expect limiter.step([100, 100, 200], [0, 0, 0]) == [
+    Event { load: 1, change: :shed(0), draw: 400, allowed: 240 },
+    Event { load: 2, change: :shed(0), draw: 300, allowed: 240 },
+  ]
+}
+
+test "a shed quotes the catch-up of every load that's still on" {
+  var limiter = Limiter.new([sheddable(3), sheddable(-1), sheddable(2)], 0.1)
+  expect limiter.step([100, 100, 200], [1, 20, 0]) == [
+    Event { load: 1, change: :shed(21), draw: 400, allowed: 240 },
+    Event { load: 2, change: :shed(1), draw: 300, allowed: 240 },
   ]
 }
 
@@ -58,7 +66,7 @@ test "room is kept for a critical load that hasn't started yet" {
   var limiter = Limiter.new([critical(0.1), sheddable(1)], 0.1)
   expect limiter.run(1, [0, 200]) == ["0: shed 1"]
   for _ in 0..15 {
-    _ = limiter.step([100, 200])
+    _ = limiter.step([100, 200], [0, 0])
     expect limiter.window.average() <= 100
   }
 }
@@ -78,7 +86,8 @@ test "a load comes back as soon as its minimum off time is up, and no sooner" {
 test "a load with no minimum off time is off for the minute it's shed in" {
   var limiter = Limiter.new([sheddable(1), sheddable(1)], 0.1)
   expect limiter.run(1, [10, 500]) == ["0: shed 0", "0: shed 1"]
-  expect limiter.step([10, 500]) == [Event { load: 0, change: :restore(1), draw: 10, allowed: 100 }]
+  expect limiter.step([10, 500], [0, 0])
+    == [Event { load: 0, change: :restore(1), draw: 10, allowed: 100 }]
 }
 
 test "the longest minimum off time doesn't overflow" {

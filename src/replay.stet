@@ -181,6 +181,10 @@ pub fn Replay.step(edit self, demands: [Int]) -> List<Event> {
       }
   }
 
+  // A shed quotes the catch-up of all the loads that are still on.
+  claim @history.last() is some(minute)
+    and limiter.gives_true_catch_ups(result, minute.catch_ups.sum(), minute.catch_ups)
+
   // A restore says how long its load was off.
   claim every event in result {
     if event.change is :restore(minutes_off) {
@@ -191,7 +195,7 @@ pub fn Replay.step(edit self, demands: [Int]) -> List<Event> {
   minute = @limiter.now
   catch_ups = List.filled_by(demands.size, i => @catch_up(i, demands[i]))
   asked = List.filled_by(demands.size, i => demands[i] + catch_ups[i])
-  events = @limiter.step(asked)
+  events = @limiter.step(asked, catch_ups)
   @unlimited.push(demands.sum())
 
   demand = @limiter.window.average()

@@ -9,9 +9,11 @@ pub fn event_line(event: Event, load: Load, minute: Int) -> Text {
   name = printed_name(load.name)
   (draw, allowed) = (kilowatts(event.draw), kilowatts(event.allowed))
   what = match event.change {
-    :shed if event.allowed <= 0 =>
-      "shed     {name}: drawing {draw}, but the window has no room left"
-    :shed => "shed     {name}: drawing {draw}, but the window allows {allowed}"
+    :shed(catch_up) => {
+      room = if event.allowed <= 0 { "has no room left" } else { "allows {allowed}" }
+      note = if catch_up > 0 { " ({kilowatts(catch_up)} is catch-up)" } else { "" }
+      "shed     {name}: drawing {draw}, but the window {room}{note}"
+    }
     :restore(minutes_off) => "restore  {name}: off {minutes_off} min (minimum {load.min_off}), "
       + "and {draw} fits in {allowed}"
   }
