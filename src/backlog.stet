@@ -1,6 +1,9 @@
 // Keeps account of the energy that one load owes. All energy is in watt-minutes.
 import ./loads { Wait }
 
+// A run of minutes in which a load was behind.
+pub data Spell { minutes: Int = 0, made_up: Int = 0, expired: Int = 0 }
+
 // The oldest energy is the first to be made up and the first to expire, so what's owed is always
 // the newest. It's therefore enough to keep its total, and to let expire whatever is more than the
 // debts of the last `wait` minutes. Energy that can wait forever needs no record of its age.
@@ -9,6 +12,8 @@ pub type Backlog {
   pub readonly owed: Int = 0,
   pub readonly made_up: Int = 0,
   pub readonly expired: Int = 0,
+  pub readonly longest_spell: Int = 0,  // In minutes, including a spell that isn't over.
+  spell: Spell = Spell {},  // The one that the latest minute was part of, or else an empty one.
   recent: Deque<Int> = Deque(),  // The latest minutes' debts, while the load owes anything.
   recent_total: Int = 0,
   pub readonly debts: ProofOnly<List<Int>> = proof_only([]),  // What it came to owe in each minute.
@@ -39,9 +44,18 @@ pub fn Backlog.record(edit self, debt: Int, made_up: Int) {
   // Nothing expires until it has to.
   claim @owed == min(old @owed + debt - made_up, unexpired(@debts, @wait))
 
+  // A minute is part of a spell if it finds the load owing, or leaves it so.
+  if @owed == 0 { @spell = Spell {} }
+  is_behind = @owed > 0 or debt > 0
+
   @debts = proof_only(@debts + [debt])
   @owed += debt - made_up
   @made_up += made_up
+  if not is_behind { return }
+
+  @spell.minutes += 1
+  @spell.made_up += made_up
+  @longest_spell = max(@longest_spell, @spell.minutes)
 
   wait = @wait else return
   @recent.push_back(debt)
@@ -53,10 +67,16 @@ pub fn Backlog.record(edit self, debt: Int, made_up: Int) {
   expired = max(@owed - @recent_total, 0)
   @owed -= expired
   @expired += expired
+  @spell.expired += expired
   if @owed == 0 {
     @recent.clear()
     @recent_total = 0
   }
+}
+
+// The spell that the latest minute ended, if it ended one.
+pub fn Backlog.settled(self) -> Spell? {
+  if @owed == 0 and @spell.minutes > 0 { @spell } else { none }
 }
 
 // What a load came to owe in the minutes whose energy can still be made up in the coming one.

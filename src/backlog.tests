@@ -30,6 +30,25 @@ test "energy with no deadline never expires" {
   expect backlog.figures() == (0, 0, 20_000) and backlog.recent.is_empty()
 }
 
+test "each spell is settled once, with its own figures" {
+  var backlog = Backlog.new(2), settled = List<(Int, Spell)>()
+  for now, (debt, made_up) in [(0, 0), (9, 0), (0, 4), (0, 0), (7, 0), (0, 7), (0, 0)] {
+    backlog.record(debt, made_up)
+    if backlog.settled() is some(spell) { settled.push((now, spell)) }
+  }
+
+  expect settled
+    == [(3, Spell { minutes: 3, made_up: 4, expired: 5 }), (5, Spell { minutes: 2, made_up: 7 })]
+  expect backlog.longest_spell == 3
+}
+
+test "a spell that isn't over can be the longest" {
+  var backlog = Backlog.new(none)
+  backlog.record(1, 0)
+  backlog.idle(9)
+  expect backlog.settled() is none and backlog.longest_spell == 10
+}
+
 // Few values, so that debts are often made up exactly, or in the last minute of their wait.
 type Small = Int where 0 <= it <= 4
 type Move = owe(Small) | make_up(Small)

@@ -55,6 +55,10 @@ fn print_replay(loads: [Load], options: Options, print: fn([u8]) fails io.Error)
       print(report.event_line(event, loads[event.load], minute))
     }
 
+    for i, backlog in replay.backlogs {
+      if backlog.settled() is some(spell) { print(report.settled_line(spell, loads[i], minute)) }
+    }
+
     elapsed = minute + 1
     if elapsed % options.spacing == 0 or elapsed == minutes { print(report.demand_line(replay)) }
   }

@@ -1,5 +1,6 @@
 // Puts a replay into words.
 import unicode
+import ./backlog { Spell }
 import ./limiter { Event }
 import ./loads { Load, printed_name }
 import ./replay { Replay, Tally }
@@ -19,6 +20,12 @@ pub fn event_line(event: Event, load: Load, minute: Int) -> Text {
   }
 
   "{clock(minute)}  {what}\n"
+}
+
+// A load settles at the end of a minute.
+pub fn settled_line(spell: Spell, load: Load, minute: Int) -> Text {
+  "{clock(minute + 1)}  settled  {printed_name(load.name)}: behind {spell.minutes} min, "
+    + "made up {kilowatt_hours(spell.made_up)} kWh, expired {kilowatt_hours(spell.expired)} kWh\n"
 }
 
 // The rolling demand is read at the end of a minute, as a meter reads it.

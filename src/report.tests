@@ -21,6 +21,11 @@ test "a shed ends with the catch-up in its draw" {
     == "day 1 01:01  shed     Pump: drawing 120.500 kW, but the window {room} (0.001 kW is catch-up)\n"
 }
 
+test "a spell's figures are rounded one by one, and timed at the end of its last minute" {
+  expect settled_line(Spell { minutes: 133, made_up: 30, expired: 90 }, pump("A\nB"), 132)
+    == "day 1 02:13  settled  A\u{fffd}B: behind 133 min, made up 0.001 kWh, expired 0.002 kWh\n"
+}
+
 test "a name can't start a line of its own" {
   event = Event { load: 0, change: :shed(0), draw: 2, allowed: 1 }
   expect event_line(event, pump("Pump\nday 1\u{1b}[2J"), 0)
