@@ -38,6 +38,7 @@ pub fn demand_line(replay: Replay) -> Text {
 
 pub fn summary(replay: Replay) -> Text {
   "\n{peak_section(replay)}\n{overrun_section(replay)}\n{energy_section(replay)}"
+    + catch_up_section(replay)
 }
 
 fn peak_section(replay: Replay) -> Text {
@@ -87,6 +88,26 @@ fn energy_row(load: Load, tally: Tally) -> List<Text> {
     "{kilowatt_hours(tally.served)}",
     "{kilowatt_hours(tally.deferred)}",
   ]
+}
+
+// This begins with its own blank line, since it's left out if no load can catch up.
+fn catch_up_section(replay: Replay) -> Text {
+  var rows: List<List<Text>> = [
+    ["Load", "Longest behind", "Made up kWh", "Expired kWh", "Still owed kWh"],
+  ]
+
+  var totals: [Thousandths; 3] = [0, 0, 0]
+  for i, load in replay.limiter.loads {
+    if load.is_critical or load.percent_owed() == 0 { continue }
+    backlog = replay.backlogs[i]
+    figures = [backlog.made_up, backlog.expired, backlog.owed].map(kilowatt_hours)
+    for column, figure in figures { totals[column] += figure }
+    rows.push([printed_name(load.name), "{backlog.longest_spell}"] + figures.map(kwh => "{kwh}"))
+  }
+
+  if rows.size == 1 { return "" }
+  rows.push(["Total", ""] + totals.map(kwh => "{kwh}"))
+  "\n" + unicode.format_table(rows, [:left, :right, :right, :right, :right])
 }
 
 // The time at which a minute starts.
