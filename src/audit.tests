@@ -1,7 +1,7 @@
 // Checks the spec's rules against nothing but the printed report, for generated buildings, and
 // works out each of its figures again from the sheds and restores that it lists.
 import server/scenarios { run_command }
-import ./loads { Kilowatts, Load }
+import ./loads { Kilowatts, Load, Wait }
 import ./main
 import ./profile { Profiles }
 
@@ -9,20 +9,77 @@ type Small = Int where 0 <= it <= 4
 type Percent = Int where 10 <= it <= 80
 data Sketch { size: Small, priority: Small, min_off: Small, is_critical: Bool }
 
+// A percent of 1 often rounds down to nothing, and the longest wait outlasts the period.
+const percents: List<loads.Percent?> = [none, 1, 33, 90, 100]
+const waits: List<Wait?> = [none, 1, 7, 45, 10_080]
+data Cells { percent: Small, wait: Small }
+
 const minutes = 360
 
-test "the printed report keeps every rule" (sketches: [Sketch; 5], percent: Percent, seed: u64)
-    with scenarios {
-  building = List.filled_by(5, i => Load {
+fn sketched(sketches: [Sketch; 5]) -> List<Load> {
+  List.filled_by(5, i => Load {
     name: "{i}",
     rating: Kilowatts(10 + sketches[i].size * 20),
     priority: sketches[i].priority,
     min_off: sketches[i].min_off * 10,
     is_critical: sketches[i].is_critical,
   })
+}
 
+fn with_cells(building: [Load], cells: [Cells; 5]) -> List<Load> {
+  List.filled_by(5, i => Load {
+    ..building[i],
+    catch_up_percent: percents[cells[i].percent],
+    catch_up_minutes: waits[cells[i].wait],
+  })
+}
+
+test "the printed report keeps every rule" (sketches: [Sketch; 5], percent: Percent, seed: u64)
+    with scenarios {
+  building = sketched(sketches)
   limit = building.sum(load => load.rating.units) * percent / 100
   audit(building, limit, seed, printed_report(building, limit, seed))
+}
+
+test "the printed report keeps every rule with catch-up" (
+  sketches: [Sketch; 5],
+  cells: [Cells; 5],
+  percent: Percent,
+  seed: u64,
+) with scenarios {
+  building = with_cells(sketched(sketches), cells)
+  limit = building.sum(load => load.rating.units) * percent / 100
+  audit(building, limit, seed, printed_report(building, limit, seed))
+}
+
+test "the columns change nothing unless a sheddable load has a percent above 0" (
+  sketches: [Sketch; 5],
+  cells: [Cells; 5],
+  percent: Percent,
+) with scenarios {
+  plain = sketched(sketches)
+  building = with_cells(plain, cells)
+    .map(load => if load.is_critical { load } else { Load { ..load, catch_up_percent: 0 } })
+  limit = plain.sum(load => load.rating.units) * percent / 100
+  expect printed_report(building, limit, 1) == printed_report(plain, limit, 1)
+}
+
+// The last two loads are so small that a debt can round down to nothing, so they settle while
+// they're off, and in the same minute.
+test "the printed report keeps each load's spells apart" with scenarios {
+  building = List.filled_by(5, i => Load {
+    name: "{i}",
+    rating: if i < 3 { 40 } else { 0.003 },
+    priority: 4 - i,
+    min_off: 5,
+    is_critical: i == 0,
+    catch_up_percent: 50,
+    catch_up_minutes: if i == 1 { none } else { 7 },
+  })
+
+  report = printed_report(building, 60_000, 1)
+  expect report.count(" settled ") > 4 and report.contains(" is catch-up)")
+  audit(building, 60_000, 1, report)
 }
 
 // A generated building needn't go over the limit, come back under it, and go over again.
@@ -41,9 +98,14 @@ test "the printed report keeps separate overruns apart" with scenarios {
 }
 
 fn printed_report(building: [Load], limit: Int, seed: u64) -> Text {
-  var file = "name,rating_kw,priority,min_off_minutes,critical\n", report = ""
+  has_cells = building.any(load => (load.catch_up_percent else load.catch_up_minutes) is not none)
+  var file = "name,rating_kw,priority,min_off_minutes,critical", report = ""
+  if has_cells { file.add(",catch_up_percent,catch_up_minutes") }
   for load in building {
-    file.add("{load.name},{load.rating},{load.priority},{load.min_off},{load.is_critical}\n")
+    file.add("\n{load.name},{load.rating},{load.priority},{load.min_off},{load.is_critical}")
+    if has_cells {
+      file.add(",{cell(load.catch_up_percent)},{cell(load.catch_up_minutes)}")
+    }
   }
 
   scenarios.run(main.main, autostart: false, () => {
@@ -56,6 +118,10 @@ fn printed_report(building: [Load], limit: Int, seed: u64) -> Text {
   report
 }
 
+fn cell(value: Int?) -> Text {
+  if value is some(number) { "{number}" } else { "" }
+}
+
 // What the report's timeline has said so far, and what follows from that.
 data Audit {
   building: List<Load>,
@@ -65,26 +131,87 @@ data Audit {
   draws: List<Int> = [],
   unlimited_draws: List<Int> = [],
   critical_peak: Int = 0,
+  catch_ups: List<Int> = List.filled(5, 0),  // What each load asks for on top, in this minute.
+  ledgers: List<Ledger> = List.filled(5, Ledger {}),
 }
 
 data Account { sheds: Int = 0, minutes_off: Int = 0, served: Int = 0, deferred: Int = 0 }
+
+// What's still owed from each minute so far, and each spell, of which the last may not be over.
+data Ledger { left: List<Int> = [], spells: List<Spell> = [] }
+data Spell { minutes: Int = 0, made_up: Int = 0, expired: Int = 0 }
 
 fn audit(building: [Load], limit: Int, seed: u64, report: Str) {
   profiles = Profiles.new(building, seed)
   var audit = Audit { building, limit }
   lines = report.lines().map(line => line.words().list().join(" "))
   end = lines.find("") else panic("a blank line ends the timeline")
-  for line in lines[..end] {
+  var at = 0
+  while at < end {
     demands = profiles.demands(audit.draws.size)
-    if line.contains(" demand ") {
-      audit.reading(line, demands)
-    } else {
-      audit.switch(line, demands)
+    audit.begin_minute(demands)
+    while lines[at].contains(" shed ") or lines[at].contains(" restore ") {
+      audit.switch(lines[at], demands)
+      at += 1
     }
+
+    for line in audit.settle(demands) {
+      expect lines[at] == line
+      at += 1
+    }
+
+    audit.reading(lines[at], demands)
+    at += 1
   }
 
   expect audit.draws.size == minutes
-  expect lines[end + 1..] == audit.peaks() + [""] + audit.overruns() + [""] + audit.energy()
+  expect lines[end + 1..]
+    == audit.peaks() + [""] + audit.overruns() + [""] + audit.energy() + audit.backlogs()
+}
+
+fn Audit.begin_minute(edit self, demands: [Int]) {
+  for i, load in @building {
+    wanted = min(demands[i] + @ledgers[i].left.sum(), load.rating.units)
+    @catch_ups[i] = if @shed_at[i] is none { wanted - demands[i] } else { 0 }
+  }
+}
+
+// Brings each ledger to the end of the minute, and gives the lines for the loads that settle.
+fn Audit.settle(edit self, demands: [Int]) -> List<Text> {
+  now = @draws.size
+  var lines = List<Text>()
+  for i, edit ledger in @ledgers {
+    (load, is_off, was_owing) = (@building[i], @shed_at[i] is not none, ledger.left.sum() > 0)
+    ledger.left.push(if is_off { demands[i] * (load.catch_up_percent else 0) / 100 } else { 0 })
+    made_up = if is_off { 0 } else { @catch_ups[i] }
+    var rest = made_up, expired = 0
+    for edit energy in ledger.left {
+      part = min(energy, rest)
+      energy -= part
+      rest -= part
+    }
+
+    if load.catch_up_minutes is some(wait) and now >= wait {
+      expired = replace(edit ledger.left[now - wait], 0)
+    }
+
+    is_owing = ledger.left.sum() > 0
+    if not was_owing and not is_owing { continue }
+    if not was_owing { ledger.spells.push(Spell {}) }
+    edit spell = ledger.spells.last() else panic("the load is behind")
+    spell.minutes += 1
+    spell.made_up += made_up
+    spell.expired += expired
+    if not is_owing {
+      lines.push(
+        "{clock(now + 1)} settled {i}: behind {spell.minutes} min, "
+          + "made up {thousandths(watt_hours(spell.made_up))} kWh, "
+          + "expired {thousandths(watt_hours(spell.expired))} kWh"
+      )
+    }
+  }
+
+  lines
 }
 
 fn Audit.switch(edit self, line: Str, demands: [Int]) {
@@ -99,9 +226,11 @@ fn Audit.switch(edit self, line: Str, demands: [Int]) {
 
     allowed = @allowance()
     reason = if allowed > 0 { "allows {kilowatts(allowed)}" } else { "has no room left" }
+    catch_up = @draw(demands) - @total_of_running(demands)
+    note = if catch_up > 0 { " ({kilowatts(catch_up)} is catch-up)" } else { "" }
     expect @draw(demands) > allowed
     expect line
-      == "{clock(now)} shed {i}: drawing {kilowatts(@draw(demands))}, but the window {reason}"
+      == "{clock(now)} shed {i}: drawing {kilowatts(@draw(demands))}, but the window {reason}{note}"
     @shed_at[i] = now
     @accounts[i].sheds += 1
   } else {
@@ -144,9 +273,13 @@ fn Audit.reading(edit self, line: Str, demands: [Int]) {
 }
 
 fn Audit.draw(self, demands: [Int]) -> Int {
+  @total_of_running(demands) + @total_of_running(@catch_ups)
+}
+
+fn Audit.total_of_running(self, powers: [Int]) -> Int {
   var total = 0
   for i, shed_at in @shed_at {
-    if shed_at is none { total += demands[i] }
+    if shed_at is none { total += powers[i] }
   }
 
   total
@@ -164,6 +297,7 @@ fn Audit.allowance(self) -> Int {
 fn Audit.peaks(self) -> List<Text> {
   (peak, peak_end) = peak_of(@draws)
   (unlimited, unlimited_end) = peak_of(@unlimited_draws)
+  expect peak <= unlimited or @ledgers.any(ledger => not ledger.spells.is_empty())
   [
     "Limit {kilowatts(@limit)}",
     "Peak without the limiter {kilowatts(unlimited)} at {clock(unlimited_end)}",
@@ -192,7 +326,7 @@ fn Audit.energy(self) -> List<Text> {
   var all_served = 0, all_deferred = 0
   for i, account in @accounts {
     priority = if @building[i].is_critical { "critical" } else { "{@building[i].priority}" }
-    (served, deferred) = ((account.served + 30) / 60, (account.deferred + 30) / 60)
+    (served, deferred) = (watt_hours(account.served), watt_hours(account.deferred))
     lines.push(
       "{i} {priority} {account.sheds} {account.minutes_off} {thousandths(served)} {thousandths(deferred)}"
     )
@@ -201,6 +335,26 @@ fn Audit.energy(self) -> List<Text> {
   }
 
   lines + ["Total {thousandths(all_served)} {thousandths(all_deferred)}"]
+}
+
+fn Audit.backlogs(self) -> List<Text> {
+  var lines = List<Text>(), all_made_up = 0, all_expired = 0, all_owed = 0
+  for i, ledger in @ledgers {
+    if @building[i].is_critical or (@building[i].catch_up_percent else 0) == 0 { continue }
+    longest = ledger.spells.map(spell => spell.minutes).max() else 0
+    made_up = watt_hours(ledger.spells.sum(spell => spell.made_up))
+    expired = watt_hours(ledger.spells.sum(spell => spell.expired))
+    owed = watt_hours(ledger.left.sum())
+    lines.push("{i} {longest} {thousandths(made_up)} {thousandths(expired)} {thousandths(owed)}")
+    all_made_up += made_up
+    all_expired += expired
+    all_owed += owed
+  }
+
+  if lines.is_empty() { return [] }
+  ["", "Load Longest behind Made up kWh Expired kWh Still owed kWh"]
+    + lines
+    + ["Total {thousandths(all_made_up)} {thousandths(all_expired)} {thousandths(all_owed)}"]
 }
 
 // The highest rolling demand, and the time at which it was first read.
@@ -223,6 +377,10 @@ fn clock(minute: Int) -> Text {
 
 fn kilowatts(watts: Int) -> Text { "{thousandths(watts)} kW" }
 
+fn watt_hours(watt_minutes: Int) -> Int { (watt_minutes + 30) / 60 }
+
 fn number(digits: Str) -> Int { digits.to_int() else panic("that's a number") }
 
-fn thousandths(count: Int) -> Text { "{count / 1000}.{(count % 1000).zero_pad(3)}" }
+fn thousandths(count: Int) -> Text {
+  "{if count < 0 { "-" } else { "" }}{count.abs() / 1000}.{(count.abs() % 1000).zero_pad(3)}"
+}
