@@ -21,12 +21,17 @@ pub type Backlog {
   // All that the load has come to owe is made up, expired or still owed, exactly once.
   claim @made_up + @expired + @owed == @debts.sum()
   claim @made_up >= 0 and @expired >= 0 and @owed >= 0
+  claim every debt in @debts { debt >= 0 }
 
   // Nothing is still owed once it has waited too long, so nothing can be made up late.
   claim @owed <= unexpired(@debts, @wait)
 
   // The memory doesn't grow with the period.
-  claim @recent.size <= (@wait else 0)
+  claim @recent.items().size <= if @owed > 0 { @wait else 0 } else { 0 }
+
+  // The debts that are kept are the latest, and cover all that's owed.
+  claim @recent.items() == @debts.last_items(@recent.items().size)
+  claim @recent_total == @recent.items().sum() and (@wait is none or @owed <= @recent_total)
 
 pub fn Backlog.new(wait: Wait?) -> Backlog {
   claim result.wait == wait and result.debts.size == 0
@@ -38,11 +43,7 @@ pub fn Backlog.new(wait: Wait?) -> Backlog {
 // Records a minute in which the load came to owe `debt`, and made up `made_up`.
 pub fn Backlog.record(edit self, debt: Int, made_up: Int) {
   proved require debt >= 0 and 0 <= made_up <= @owed
-  claim @wait == old @wait and @debts == old @debts + [debt]
-  claim @made_up == old @made_up + made_up
-
-  // Nothing expires until it has to.
-  claim @owed == min(old @owed + debt - made_up, unexpired(@debts, @wait))
+  claim @follows(old self, debt, made_up)
 
   // A minute is part of a spell if it finds the load owing, or leaves it so.
   if @owed == 0 { @spell = Spell {} }
@@ -77,6 +78,14 @@ pub fn Backlog.record(edit self, debt: Int, made_up: Int) {
 // The spell that the latest minute ended, if it ended one.
 pub fn Backlog.settled(self) -> Spell? {
   if @owed == 0 and @spell.minutes > 0 { @spell } else { none }
+}
+
+// Whether this is `before` a minute later. Nothing expires until it has to.
+pub spec fn Backlog.follows(self, before: Backlog, debt: Int, made_up: Int) -> Bool {
+  @wait == before.wait
+    and @debts == before.debts + [debt]
+    and @made_up == before.made_up + made_up
+    and @owed == min(before.owed + debt - made_up, unexpired(@debts, @wait))
 }
 
 // What a load came to owe in the minutes whose energy can still be made up in the coming one.

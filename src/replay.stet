@@ -193,29 +193,28 @@ pub fn Replay.step(edit self, demands: [Int]) -> List<Event> {
   }
 
   minute = @limiter.now
-  catch_ups = List.filled_by(demands.size, i => @catch_up(i, demands[i]))
+  catch_ups = @catch_ups(demands)
   asked = List.filled_by(demands.size, i => demands[i] + catch_ups[i])
   events = @limiter.step(asked, catch_ups)
+  update_backlogs(edit @backlogs, @limiter, demands, catch_ups)
   @unlimited.push(demands.sum())
 
   demand = @limiter.window.average()
   @overruns.record(demand)
   @peak.raise(demand, minute)
   @unlimited_peak.raise(@unlimited.average(), minute)
-  for i, edit tally in @tallies { tally.add(demands[i], @limiter.switches[i], minute) }
-  for i, edit backlog in @backlogs {
-    if @limiter.switches[i].is_off {
-      backlog.record(debt: demands[i] * @limiter.loads[i].percent_owed() / 100, made_up: 0)
-    } else {
-      backlog.record(debt: 0, made_up: catch_ups[i])
-    }
-  }
+  update_tallies(edit @tallies, @limiter.switches, demands, minute)
 
   // The rest is only for the proof. The events and the tallies agree with this minute's record.
   spec off = @limiter.switches.map(switch => switch.is_off)
   spec latest = Minute { demands, catch_ups, off, events }
   prove every i, before in old @limiter.switches { latest.reports(i, before.is_off) } by {
     events_match(latest, old @limiter.switches, @limiter.switches, i)
+  }
+
+  prove every i, switch in @limiter.switches { latest.is_off(i) == switch.is_off }
+  prove every i, switch in @limiter.switches {
+    latest.sheds(i) == if switch.is_off and switch.since == minute { 1 } else { 0 }
   }
 
   prove every i, tally in @tallies {
@@ -233,6 +232,7 @@ pub fn Replay.step(edit self, demands: [Int]) -> List<Event> {
   proof window_slides(unlimited_draws(old @history), old @unlimited.draws, demands.sum())
 
   // Without catch-up, the limiter only ever takes away from a minute's draw.
+  proof draw_is_bounded(latest)
   prove 0 <= latest.draw()
   prove if none_catch_up(@limiter.loads) { latest.draw() <= demands.sum() }
   prove if none_catch_up(@limiter.loads) {
@@ -241,6 +241,9 @@ pub fn Replay.step(edit self, demands: [Int]) -> List<Event> {
     less_on_each_minute(@limiter.window.draws, @unlimited.draws)
   }
 
+  prove if none_catch_up(@limiter.loads) { none_catch_up(old @limiter.loads) }
+  prove if none_catch_up(@limiter.loads) { old @peak.demand <= old @unlimited_peak.demand }
+  prove if none_catch_up(@limiter.loads) { demand <= @unlimited_peak.demand }
   prove if none_catch_up(@limiter.loads) { @peak.demand <= @unlimited_peak.demand }
 
   // If the critical loads fit, the limiter keeps the limit, and so no interval is added.
@@ -249,16 +252,88 @@ pub fn Replay.step(edit self, demands: [Int]) -> List<Event> {
   events
 }
 
-// What a load asks for in the coming minute, on top of its profile's `demand`.
-fn Replay.catch_up(self, load: Size, demand: Int) -> Int {
-  require load < @backlogs.size
+// What each load asks for in the coming minute, on top of its profile's entry in `demands`.
+fn Replay.catch_ups(self, demands: [Int]) -> List<Int> {
+  proved require are_within_ratings(demands, @limiter.loads)
+  claim result.size == demands.size
+  claim every i, catch_up in result { 0 <= catch_up <= @backlogs[i].owed }
+  claim every i, catch_up in result {
+    catch_up
+      == if @limiter.switches[i].is_off {
+        0
+      } else {
+        min(@backlogs[i].owed, @limiter.loads[i].rating.units - demands[i])
+      }
+  }
 
-  if @limiter.switches[load].is_off { return 0 }
-  min(@backlogs[load].owed, @limiter.loads[load].rating.units - demand)
+  claim limiter.served(@limiter.switches, result) == result.sum()
+
+  List.filled_by(demands.size, i => {
+    headroom = @limiter.loads[i].rating.units - demands[i]
+    if @limiter.switches[i].is_off { 0 } else { min(@backlogs[i].owed, headroom) }
+  })
+}
+
+// Once the limiter has decided a minute, the loads that are off come to owe their percent of their
+// profile's demand, and the others make up their catch-up.
+fn update_backlogs(
+  edit backlogs: List<Backlog>,
+  decided: Limiter,
+  demands: [Int],
+  catch_ups: [Int],
+) {
+  proved require backlogs.size == catch_ups.size == decided.loads.size
+  proved require are_within_ratings(demands, decided.loads)
+  proved require every i, backlog in backlogs { 0 <= catch_ups[i] <= backlog.owed }
+  claim backlogs.size == old backlogs.size
+  claim every i, backlog in backlogs {
+    backlog.follows(
+      (old backlogs)[i],
+      if decided.switches[i].is_off {
+        demands[i] * (decided.loads[i].catch_up_percent else 0) / 100
+      } else {
+        0
+      },
+      if decided.switches[i].is_off { 0 } else { catch_ups[i] },
+    )
+  }
+
+  for i, edit backlog in backlogs {
+    if decided.switches[i].is_off {
+      backlog.record(debt: demands[i] * decided.loads[i].percent_owed() / 100, made_up: 0)
+    } else {
+      backlog.record(debt: 0, made_up: catch_ups[i])
+    }
+  }
 }
 
 fn Peak.raise(edit self, demand: Int, minute: Int) {
   if demand > @demand { self = Peak { demand, minute } }
+}
+
+fn update_tallies(
+  edit tallies: List<Tally>,
+  switches: [limiter.Switch],
+  demands: [Int],
+  minute: Int,
+) {
+  require tallies.size == switches.size == demands.size
+  claim tallies.size == old tallies.size
+  claim every i, before in old tallies {
+    if switches[i].is_off {
+      tallies[i].served == before.served
+        and tallies[i].deferred == before.deferred + demands[i]
+        and tallies[i].minutes_off == before.minutes_off + 1
+        and tallies[i].sheds == before.sheds + if switches[i].since == minute { 1 } else { 0 }
+    } else {
+      tallies[i].served == before.served + demands[i]
+        and tallies[i].deferred == before.deferred
+        and tallies[i].minutes_off == before.minutes_off
+        and tallies[i].sheds == before.sheds
+    }
+  }
+
+  for i, edit tally in tallies { tally.add(demands[i], switches[i], minute) }
 }
 
 fn Tally.add(edit self, demand: Int, switch: limiter.Switch, minute: Int) {
@@ -291,6 +366,15 @@ proof fn window_slides(powers: [Int], window: [Int], next: Int) {
   claim ends_with_window(powers + [next], window[1..] + [next])
   claim rolling(powers + [next], powers.size) == (window[1..] + [next]).sum().ceil_div(15)
   claim every at in 0..powers.size { rolling(powers + [next], at) == rolling(powers, at) }
+}
+
+// Only catch-up can take a minute's draw above what the profiles ask for.
+proof fn draw_is_bounded(minute: Minute) {
+  require every i in 0..minute.demands.size { minute.demand(i) >= 0 and minute.catch_up(i) >= 0 }
+  claim minute.draw() >= 0
+  claim if every i in 0..minute.demands.size { minute.catch_up(i) == 0 } {
+    minute.draw() <= minute.demands.sum()
+  }
 }
 
 // The rule's condition on a minute is the one that the limiter's own claim needs.
