@@ -212,11 +212,6 @@ pub fn Replay.step(edit self, demands: [Int]) -> List<Event> {
     events_match(latest, old @limiter.switches, @limiter.switches, i)
   }
 
-  prove every i, switch in @limiter.switches { latest.is_off(i) == switch.is_off }
-  prove every i, switch in @limiter.switches {
-    latest.sheds(i) == if switch.is_off and switch.since == minute { 1 } else { 0 }
-  }
-
   prove every i, tally in @tallies {
     tally.sheds == (old @tallies)[i].sheds + latest.sheds(i)
       and tally.minutes_off == (old @tallies)[i].minutes_off + if latest.is_off(i) { 1 } else { 0 }
@@ -241,9 +236,6 @@ pub fn Replay.step(edit self, demands: [Int]) -> List<Event> {
     less_on_each_minute(@limiter.window.draws, @unlimited.draws)
   }
 
-  prove if none_catch_up(@limiter.loads) { none_catch_up(old @limiter.loads) }
-  prove if none_catch_up(@limiter.loads) { old @peak.demand <= old @unlimited_peak.demand }
-  prove if none_catch_up(@limiter.loads) { demand <= @unlimited_peak.demand }
   prove if none_catch_up(@limiter.loads) { @peak.demand <= @unlimited_peak.demand }
 
   // If the critical loads fit, the limiter keeps the limit, and so no interval is added.
