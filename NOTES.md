@@ -3,8 +3,9 @@
 ## Open questions about the spec
 - **May the intervals over the limit still take memory?** Memory mustn't keep growing with the
   period, and what the loads owe doesn't. But the summary lists every interval over the limit, so
-  each is kept until the end, as it was before catch-up. Avoiding that would mean moving them into
-  the timeline, which changes existing reports, or replaying the period twice.
+  each is kept until the end, as it was before catch-up. That came to 31 MB for 185,000 intervals in
+  1,000,000 hours. Avoiding it would mean moving them into the timeline, which changes existing
+  reports, or replaying the period twice.
 
 ## What must always hold
 1. A load that's shed stays off for at least its minimum off time.

@@ -7,6 +7,7 @@ shedding loads by priority to hold the rolling fifteen-minute demand under a lim
 ## Running it
 
 List the loads in a CSV file with these columns, as [examples/office.csv](examples/office.csv) does.
+The last two may be left out.
 
 | Column | Meaning |
 |-|-|
@@ -15,6 +16,8 @@ List the loads in a CSV file with these columns, as [examples/office.csv](exampl
 | `priority` | A whole number. **The lowest is shed first.** |
 | `min_off_minutes` | How long it has to stay off once it's shed. |
 | `critical` | `yes` if it may never be shed, or else `no`. |
+| `catch_up_percent` | Optional. How much of its deferred energy it [makes up later](#catching-up), a whole number from 0 to 100. Blank is 0. |
+| `catch_up_minutes` | Optional. How long that energy can wait, from 1 to 10080. Blank is forever. |
 
     stet build -o tmp/demand-limiter
     tmp/demand-limiter examples/office.csv --limit 400 --hours 1
@@ -65,28 +68,87 @@ If the running loads ask for more than that, it sheds them from the lowest prior
 rest fit. Otherwise it restores loads from the highest priority down, once each has had its minimum
 off time and fits under both the allowance and the limit.
 
-Deferred energy is what a load would have drawn while it was off. It isn't made up later.
+Deferred energy is what a load's profile asked for while the load was off. It isn't made up later,
+unless the load has a `catch_up_percent`.
+
+## Catching up
+
+A real charger or chiller runs flat out once it's restored. In
+[examples/depot.csv](examples/depot.csv), the vans need all of their energy however late it comes,
+and the chiller makes up 60% of its own, if it can within half an hour:
+
+    name,rating_kw,priority,min_off_minutes,critical,catch_up_percent,catch_up_minutes
+    Lifts and lighting,110,9,0,yes,,
+    Chiller,90,2,20,no,60,30
+    Air handlers,30,3,10,no,,
+    Van chargers,44,1,15,no,100,
+
+While a load is off, it comes to owe its percent of what it defers. From the minute after its
+restore, it asks for its profile's demand plus what it owes, up to its rating, and makes up the
+oldest energy first. Whatever has waited `catch_up_minutes` expires. Neither column affects a
+critical load.
+
+    tmp/demand-limiter examples/depot.csv --limit 150 --hours 2 --seed 7 --every 60
+
+A shed says how much of the building's draw is catch-up, and a load has `settled` once it owes
+nothing again:
+
+    day 1 00:11  shed     Van chargers: drawing 153.438 kW, but the window allows 138.632 kW
+    day 1 00:26  restore  Van chargers: off 15 min (minimum 15), and 145.289 kW fits in 150.000 kW
+    day 1 00:33  shed     Van chargers: drawing 167.014 kW, but the window allows 143.977 kW (26.555 kW is catch-up)
+    day 1 00:48  restore  Van chargers: off 15 min (minimum 15), and 135.714 kW fits in 150.000 kW
+    day 1 00:57  shed     Van chargers: drawing 159.043 kW, but the window allows 150.504 kW (27.517 kW is catch-up)
+    day 1 01:00  demand   141.651 kW (133.881 kW without the limiter)
+    day 1 01:12  restore  Van chargers: off 15 min (minimum 15), and 126.278 kW fits in 150.000 kW
+    day 1 01:30  settled  Van chargers: behind 79 min, made up 12.960 kWh, expired 0.000 kWh
+    day 1 02:00  demand   128.556 kW (128.556 kW without the limiter)
+
+The summary ends with a row for each sheddable load whose percent is above 0. Longest behind is in
+minutes, and counts a spell that the period's end cuts short.
+
+    Load          Longest behind  Made up kWh  Expired kWh  Still owed kWh
+    Chiller                    0        0.000        0.000           0.000
+    Van chargers              79       12.960        0.000           0.000
+    Total                              12.960        0.000           0.000
+
+**Catch-up can get a load shed again a minute after its restore.** A restore only has to fit the
+load's profile, and the limiter never trims a catch-up. So near the limit, a load can be switched
+over and over and make up nothing.
+
+Catch-up counts in the rolling demand, but not in the figures without the limiter, nor in Served or
+Deferred kWh. So it can make the peak with the limiter the higher one, and Peak avoided is then
+negative.
 
 ## What's proved, and what's tested
 
 **Proved of a whole replay,** for any loads, limit and length, and any demands within the loads'
-ratings. These are the claims below `Replay`, in [src/replay.stet](src/replay.stet), and `Overruns`.
+ratings. These are the claims below `Replay`, in [src/replay.stet](src/replay.stet), `Overruns`
+and `Backlog`.
 - A load that's shed stays off for at least its minimum off time, or until the period ends.
 - While a load is off, so is every sheddable load of lower priority. Within a minute, sheds are
   listed from the lowest priority up and restores from the highest down, and the two never mix.
 - A critical load is never shed.
-- The rolling demand is the average of what the running loads drew in the last fifteen minutes. It's
-  over the limit only while every sheddable load is off.
+- The rolling demand is the average of what the running loads drew in the last fifteen minutes,
+  with their catch-up. It's over the limit only while every sheddable load is off.
 - The recorded intervals cover exactly the minutes that were over. They're in order, never touch or
   overlap, and each has the highest rolling demand of its minutes.
 - As long as the critical loads alone have drawn no more than the limit in any one minute, the
   rolling demand has stayed within it. It isn't enough that their average has.
 - Each shed and restore yields exactly one event, and there are no others. A restore says how long
   its load was really off.
-- Each load's count of sheds and its minutes off agree with the events. What it asks for is counted
-  as deferred while it's off, and otherwise as served.
+- Each load's count of sheds and its minutes off agree with the events. What its profile asks for is
+  counted as deferred while it's off, and otherwise as served.
 - Each peak is the highest rolling demand, with or without the limiter, at the first minute that
-  reached it. The limiter never makes the peak worse.
+  reached it. The one without has no catch-up. If no sheddable load has a percent above 0, no load
+  ever owes anything, and the limiter never makes the peak worse.
+- A load comes to owe its percent of what it defers each minute, rounded down. Before rounding to
+  kWh, all of that is made up, expired or still owed, exactly once.
+- A load that begins a minute on asks for all that it owes, up to its rating, and one that begins it
+  off has no catch-up. It makes that up just if it's left on.
+- A load never owes more than it came to owe in the last `catch_up_minutes`, so nothing is made up
+  late, and nothing expires until that needs it to. It keeps a record of at most that many minutes,
+  and of none if its energy can wait forever.
+- A shed gives the catch-up of all the loads that are still on.
 
 **Proved of each minute's decision,** in [src/limiter.stet](src/limiter.stet):
 - The reserve and the allowance are as described above.
@@ -115,5 +177,9 @@ put into words.
   seed and the load.
 - That the file's order settles any other tie, and the order in which loads of equal priority are
   listed within a minute. The limiter is compared with a plain model on generated buildings.
+- Each spell's length and figures, when a load settles, and its longest spell.
+- That the limiter's decisions are on the profiles' demands plus the catch-up, and that keeping one
+  total for each load comes to the same as making up each minute's energy, oldest first.
+- That the report is the same without the catch-up columns, if no sheddable load's percent is above 0.
 - The printed report, including that each event is printed, and the rounding to kWh. On generated
   buildings, the rules are checked again from its text, and every figure in it is worked out again.

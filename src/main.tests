@@ -3,6 +3,7 @@ import tasks
 import server/scenarios { CommandResult, run_command, start_command }
 
 const office: [u8] = embed "../examples/office.csv"
+const depot: [u8] = embed "../examples/depot.csv"
 
 // Runs a test's commands on a machine that has the example's loads in office.csv.
 fn with_tool(scene: fn()) {
@@ -25,6 +26,22 @@ test "the timeline has the switches among the readings, and ends with a reading"
       "day 1 00:45  demand   377.300 kW (403.177 kW without the limiter)",
       "day 1 00:53  restore  Car chargers east: off 21 min (minimum 15), and 399.879 kW fits in 400.000 kW",
       "day 1 01:00  demand   384.465 kW (400.495 kW without the limiter)",
+    ]
+  })
+}
+
+test "the second example's vans get charged" with scenarios {
+  with_tool(() => {
+    scenarios.write_file("depot.csv", depot)
+    lines = run_command("depot.csv --limit 150 --hours 2 --seed 7 --every 60").stdout.lines()
+    expect lines.has(
+      "day 1 01:30  settled  Van chargers: behind 79 min, made up 12.960 kWh, expired 0.000 kWh"
+    )
+    expect lines.last_items(4) == [
+      "Load          Longest behind  Made up kWh  Expired kWh  Still owed kWh",
+      "Chiller                    0        0.000        0.000           0.000",
+      "Van chargers              79       12.960        0.000           0.000",
+      "Total                              12.960        0.000           0.000",
     ]
   })
 }
