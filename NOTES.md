@@ -1,11 +1,14 @@
 # Notes
 
 ## Open questions about the spec
-- **May the intervals over the limit still take memory?** Memory mustn't keep growing with the
-  period, and what the loads owe doesn't. But the summary lists every interval over the limit, so
-  each is kept until the end, as it was before catch-up. That came to 31 MB for 185,000 intervals in
-  1,000,000 hours. Avoiding it would mean moving them into the timeline, which changes existing
-  reports, or replaying the period twice.
+- **Should a minimum on time outrank the limit?** Sparing a load whatever it draws would break rules
+  4 and 5, which the ticket doesn't name, so they win. A spared load may use up the reserve, except
+  what the critical loads could need, and is shed early rather than go further. The limiter can't see
+  ahead, so it goes by their ratings, even if they turn out to draw less, or have passed the limit
+  before. If those come to 90% of the limit, sparing only chooses among loads of equal priority.
+- **Should a more important load be shed in a spared one's place?** The ticket says to shed from the
+  others, but that would break rule 2. So the more important load stays on too, and the two use up
+  the reserve together, which can bring the spared one's early shed sooner.
 
 ## What must always hold
 1. A load that's shed stays off for at least its minimum off time.
@@ -24,6 +27,11 @@
 10. Before rounding, all that a load comes to owe is made up, expired or still owed, exactly once.
 11. Nothing is made up after its `catch_up_minutes`, while its load is off, or above the load's rating.
 12. The memory for what a load owes doesn't keep growing with the period, even if it never settles.
+13. A minimum on time never keeps a load off or brings one back early: it has no part in a restore.
+14. If no sheddable load has a `min_on_minutes` above 0, the report is just what it would be without
+    that column.
+15. A load is shed before it has had its minimum on time only where rule 4 or 5 could otherwise be
+    broken, and once every other load that rule 2 lets the limiter shed is off.
 
 ## Other rules that a user would notice
 - The replay starts at 00:00 on day 1 with every load on. The minutes before it count as drawing
@@ -37,7 +45,14 @@
   loads pass the limit for a few minutes, it can go over where shedding earlier wouldn't have.
 - Loads of equal priority take turns: the one that has been on longest is shed first, and of those
   that have rested and fit, the one that has been off longest is restored first. After that, the
-  file's order decides.
+  file's order decides. But those that have had their minimum on time are all shed before any that
+  hasn't.
+- A minimum on time counts from each restore: with 8, a load restored at 00:25 can be shed in the
+  minute that starts at 00:33. One that has been on since the replay began has had its time.
+- A minute in which the running loads ask for more than the allowance has no restores, even if
+  sparing leaves it with no sheds.
+- An early shed is printed like any other, and quotes the usual allowance. After it, loads that have
+  had their time are shed until the draw fits the allowance, or the next in order can be spared.
 - A load whose profile never fits under the limit stays off, and so does every load of lower
   priority. One that fits only without its catch-up is restored and shed over and over.
 - A load comes to owe its percent of each minute's deferred demand, rounded down to the watt. The
@@ -56,8 +71,9 @@
   Each energy figure is rounded to the nearest watt-hour by itself, and totals add up those figures.
 - A rating or a limit is above 0 and at most 1,000,000 kW, and a period is at most 1,000,000 hours.
 - The columns may come in any order or case. Extra ones are ignored, even if their headings repeat,
-  but a column that's used can't be given twice. Only the catch-up cells may be blank. A critical
-  load's priority, minimum off time and catch-up cells have no effect, but have to be valid. A file
-  with no loads is refused.
+  but a column that's used can't be given twice. Only the catch-up and minimum on time cells may be
+  blank. A critical load's priority, minimum times and catch-up cells have no effect, but have to be
+  valid. A file with no loads is refused.
+- Each interval over the limit takes memory until the summary is printed.
 - A name is printed without its direction marks, and with U+FFFD for each control character. Two
   loads can't have names that would be printed the same, or that differ only in case.
