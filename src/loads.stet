@@ -30,14 +30,21 @@ pub data Load {
   is_critical: Bool,
   catch_up_percent: Percent? = none,
   catch_up_minutes: Wait? = none,  // How long owed energy can wait, or none for forever.
+  min_on: Minutes? = none,
 }
 
 Load is csv.Csv {
-  rating as "rating_kw", min_off as "min_off_minutes", is_critical as "critical"
+  rating as "rating_kw",
+  min_off as "min_off_minutes",
+  is_critical as "critical",
+  min_on as "min_on_minutes"
 }
 
 // How much of its deferred energy a load comes to owe. A blank cell is 0.
 pub fn Load.percent_owed(self) -> Percent { @catch_up_percent else 0 }
+
+// How long a load should stay on after each restore. A blank cell is 0.
+pub fn Load.minutes_to_run(self) -> Minutes { @min_on else 0 }
 
 // Whether `demands` has an entry for each load, in watts, from nothing up to its rating.
 pub spec fn are_within_ratings(demands: [Int], loads: [Load]) -> Bool {
@@ -62,7 +69,7 @@ pub fn parse(text: Str) -> List<Load> {
   reader.rename_columns(column_name)
   var loads = List<Load>(), names = Set<Text>()
   options = csv.RecordOptions {
-    allow_missing: ["catch_up_percent", "catch_up_minutes"],
+    allow_missing: ["catch_up_percent", "catch_up_minutes", "min_on_minutes"],
     trim_cells: true,
   }
 

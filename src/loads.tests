@@ -124,6 +124,28 @@ test "a catch-up column can't be given twice" {
     == "two columns have the same name, on line 1"
 }
 
+test "a minimum on time that's blank or missing is 0" {
+  rows = "8,a,1,1,1,no\n0,b,1,1,1,no\n,c,1,1,1,no\n ,d,1,1,1,no\n"
+  expect parse(" Min_On_Minutes,{header}{rows}").map(load => load.minutes_to_run()) == [8, 0, 0, 0]
+  expect parse("{header}a,1,1,1,no\n").map(load => load.minutes_to_run()) == [0]
+}
+
+test "a bad minimum on time is refused, even for a critical load" {
+  (cell, message) = each(
+    ("-1", "can't be negative"),
+    ("2.5", "must be a whole number"),
+    ("8 min", "must be a whole number"),
+  )
+  critical = each("yes", "no")
+  expect complaint("min_on_minutes,{header}{cell},a,1,1,1,{critical}\n")
+    == "min_on_minutes: {message}, on line 2"
+}
+
+test "the minimum on time can't be given twice" {
+  expect complaint("min_on_minutes, MIN_ON_MINUTES,{header}1,1,a,1,1,1,no\n")
+    == "two columns have the same name, on line 1"
+}
+
 test "a load is never assumed to be sheddable" {
   expect complaint("{header}a,1,1,1,\n")
     == "critical: is empty, but must be true or false, on line 2"

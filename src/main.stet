@@ -16,7 +16,8 @@ type Spacing = Int where it >= 1, "must be at least 1"
 // Replays a building's loads through a demand limiter, and prints what it would have done.
 data Options {
   // CSV with the columns name, rating_kw, priority, min_off_minutes and critical, and optionally
-  // catch_up_percent and catch_up_minutes
+  // catch_up_percent, catch_up_minutes and min_on_minutes (how long a restored load is spared
+  // from shedding, as far as the limit allows)
   file: cli.File,
   limit: Kilowatts,       // the limit on the rolling 15-minute demand
   seed: u64 = 1,          // chooses the load profiles

@@ -34,6 +34,7 @@ expect_text err 'no such file or folder'
 
 expect_exit 0 "$PROGRAM" --help
 expect_text out usage
+expect_text out min_on_minutes
 
 # A report that couldn't be written in full mustn't look like a finished one.
 expect_exit 3 sh -c '"$0" loads.csv --limit 110 > /dev/full' "$PROGRAM"
