@@ -17,6 +17,7 @@ pub type Limiter {
   pub readonly loads: List<Load>,
   pub readonly limit: Int,
   pub readonly reserve: Int,
+  pub readonly critical_reserve: Int,  // The part of the reserve that sparing a load can't use up.
   pub readonly switches: List<Switch>,
   pub readonly window: Window,
   pub readonly now: Size = 0,  // The minute that the next step will decide.
@@ -45,16 +46,17 @@ pub fn Limiter.new(take loads: List<Load>, limit: Kilowatts) -> Limiter {
   claim every switch in result.switches { not switch.is_off and switch.since < 0 }
   claim result.has_room()
 
-  reserve = reserve_for(loads, limit)
+  critical = loads.sum(load => if load.is_critical { load.rating.units } else { 0 })
+  critical_reserve = min(critical, limit.units)
+  reserve = reserve_for(critical, limit)
   switches = List.filled(loads.size, Switch {})
-  Limiter { loads, limit: limit.units, reserve, switches, window: Window.new() }
+  Limiter { loads, limit: limit.units, reserve, critical_reserve, switches, window: Window.new() }
 }
 
 // The power that's kept free for each coming minute. A limiter that let a burst fill the window
 // would have to shed everything to make up for it, and might still have no room for the critical
 // loads. So it keeps 90% of the limit, or the critical loads' ratings if they need more of it.
-fn reserve_for(loads: [Load], limit: Kilowatts) -> Int {
-  critical = loads.sum(load => if load.is_critical { load.rating.units } else { 0 })
+fn reserve_for(critical: Int, limit: Kilowatts) -> Int {
   critical.clamp(limit.units * 9 / 10, limit.units)
 }
 
@@ -244,6 +246,9 @@ fn Limiter.shed_down_to(edit self, allowed: Int, demands: [Int], catch_ups: [Int
     draw = @draw(demands)
     if draw <= allowed { return events }
     load = @next_to_shed() else return events
+
+    // Sparing this load leaves the more important ones on too, since they can't be shed before it.
+    if @needs_time(load) and draw <= @ceiling() { return events }
     spec before = @switches
     @switches[load] = Switch { is_off: true, since: @now }
     proof one_switch_changes_the_draw(before, @switches, demands, load)
@@ -252,8 +257,12 @@ fn Limiter.shed_down_to(edit self, allowed: Int, demands: [Int], catch_ups: [Int
   }
 }
 
+// The most that the coming minute can draw to spare a load. Any more would take the rolling demand
+// over the limit, or leave too little room for the critical loads to keep within it.
+fn Limiter.ceiling(self) -> Int { @window.allowance(@limit, @critical_reserve) }
+
 // The running sheddable load of lowest priority. Equals take turns: the one that has been on
-// longest goes first.
+// longest goes first, but those that haven't had their minimum on time go last.
 fn Limiter.next_to_shed(self) -> Size? {
   claim if result is none { @is_all_shed() }
   claim if result is some(chosen) {
@@ -265,13 +274,20 @@ fn Limiter.next_to_shed(self) -> Size? {
   }
 
   running = @positions().filter(i => @can_shed(i))
-  running.min_by(i => (@loads[i].priority, @switches[i].since))
+  running.min_by(i => (@loads[i].priority, @needs_time(i), @switches[i].since))
 }
 
 fn Limiter.can_shed(self, load: Size) -> Bool {
   require load < @loads.size
 
   not @loads[load].is_critical and not @switches[load].is_off
+}
+
+// Whether a running load was restored less than its minimum on time ago.
+fn Limiter.needs_time(self, load: Size) -> Bool {
+  require load < @loads.size
+
+  @switches[load].since >= 0 and @now - @switches[load].since < @loads[load].minutes_to_run()
 }
 
 fn Limiter.restore_up_to(edit self, allowed: Int, demands: [Int]) -> List<Event> {

@@ -1,7 +1,7 @@
 import ./loads { Minutes }
 
-fn sheddable(priority: Int, min_off: Minutes = 0) -> Load {
-  Load { name: "load", rating: 1, priority, min_off, is_critical: false }
+fn sheddable(priority: Int, min_off: Minutes = 0, min_on: Minutes? = none) -> Load {
+  Load { name: "load", rating: 1, priority, min_off, is_critical: false, min_on }
 }
 
 fn critical(rating: Kilowatts) -> Load {
@@ -125,9 +125,85 @@ test "the load of equal priority that has been off longest is restored first" {
   expect limiter.run(1, [60, 60]) == ["4: restore 1"]
 }
 
+// A limiter for 100 W that shed every load it could in minute 0, and restored them in minute 1.
+// They've drawn nothing, so the window allows 240 W in minute 2.
+fn just_restored(take loads: List<Load>) -> Limiter {
+  sheddables = loads.count(load => not load.is_critical)
+  var limiter = Limiter.new(loads, 0.1)
+  overload = limiter.loads.map(load => if load.is_critical { 0 } else { 5000 })
+  expect limiter.run(1, overload).size == sheddables
+  expect limiter.run(1, overload.map(_ => 0)).size == sheddables
+  limiter
+}
+
+test "a restored load is spared until it has had its minimum on time, and no longer" {
+  (min_on, shed_at) = each((0, 2), (1, 2), (2, 3), (5, 6))
+  var limiter = just_restored([sheddable(1, min_on: min_on)])
+  expect limiter.run(10, [250]) == ["{shed_at}: shed 0"]
+}
+
+test "the minimum on time counts from each restore" {
+  var limiter = just_restored([sheddable(1, min_on: 3)])
+  expect limiter.run(5, [250]) == ["4: shed 0"]
+  expect limiter.run(23, [0]) == ["7: restore 0"]
+  expect limiter.run(1, [250]) == ["30: shed 0"]
+  expect limiter.run(1, [0]) == ["31: restore 0"]
+  expect limiter.run(5, [250]) == ["34: shed 0"]
+}
+
+test "a load that has been on since the replay began has had its time" {
+  var limiter = Limiter.new([sheddable(1, min_on: 600)], 0.1)
+  expect limiter.run(1, [250]) == ["0: shed 0"]
+}
+
+test "the others of its priority or lower are shed in a spared load's place" {
+  var limiter = just_restored([sheddable(2, min_on: 5), sheddable(2), sheddable(1)])
+  expect limiter.run(1, [250, 10, 10]) == ["2: shed 2", "2: shed 1"]
+}
+
+test "a more important load isn't shed while a less important one is spared" {
+  var limiter = just_restored([sheddable(1, min_on: 3), sheddable(2)])
+  expect limiter.run(3, [10, 250]) == ["4: shed 0", "4: shed 1"]
+}
+
+test "a minute in which a load is spared has no restores" {
+  var limiter = just_restored([sheddable(1, min_on: 9), sheddable(1)])
+  expect limiter.run(1, [250, 0]) == ["2: shed 1"]
+  expect limiter.run(3, [250, 0]).is_empty()
+}
+
+test "a load is shed early rather than take the rolling demand over the limit" {
+  min_on = each(60, Int.max_value())
+  var limiter = just_restored([sheddable(1, min_on: min_on)])
+  expect limiter.run(6, [250]).is_empty()
+  expect limiter.window.average() == 100
+  expect limiter.step([1], [0]) == [Event { load: 0, change: :shed(0), draw: 1, allowed: -720 }]
+}
+
+test "sparing a load leaves room for the critical loads' ratings, to the watt" {
+  // One minute at 800, and fourteen at the critical load's 50, average exactly 100.
+  (demand, lines) = each((800, 0), (801, 1))
+  var limiter = just_restored([critical(0.05), sheddable(1, min_on: 60)])
+  expect limiter.run(1, [0, demand]).size == lines
+  for _ in 0..15 {
+    _ = limiter.step([50, demand], [0, 0])
+    expect limiter.window.average() <= 100
+  }
+}
+
+test "no more loads are shed early than the limit needs" {
+  var limiter = just_restored([sheddable(1, min_on: 9), sheddable(1, min_on: 9), sheddable(2)])
+  expect limiter.run(1, [1000, 600, 10]) == ["2: shed 0"]
+}
+
+test "after an early shed, loads that have had their time are shed until the draw fits" {
+  var limiter = just_restored([sheddable(1, min_on: 9), sheddable(2), sheddable(3)])
+  expect limiter.run(1, [1300, 100, 200]) == ["2: shed 0", "2: shed 1"]
+}
+
 // Few values, so that priorities tie and draws land exactly on the limit.
 type Small = Int where 0 <= it <= 4
-data Sketch { priority: Small, min_off: Small, is_critical: Bool }
+data Sketch { priority: Small, min_off: Small, min_on: Small, is_critical: Bool }
 data Spell { levels: [Small; 5], length: Small }
 
 test "the limiter agrees with a plain model" (sketches: [Sketch; 5], spells: List<Spell>) {
@@ -137,6 +213,7 @@ test "the limiter agrees with a plain model" (sketches: [Sketch; 5], spells: Lis
     priority: sketch.priority,
     min_off: sketch.min_off * 3,
     is_critical: sketch.is_critical,
+    min_on: sketch.min_on * sketch.min_on,
   })
 
   var limiter = Limiter.new(loads, 0.1)
@@ -154,17 +231,20 @@ fn Model.step(edit self, demands: [Int]) -> List<Text> {
   now = @history.size
   all: List<Int> = [0, 1, 2, 3, 4]
   var lines = List<Text>()
-  for i in all.sorted_by(i => (@loads[i].priority, @on_at[i])) {
-    if @loads[i].is_critical or @off_at[i] is not none or @fits(@draw(demands)) { continue }
+  is_over = not @fits(@draw(demands))
+  has_had_time = all.map(i => @on_at[i] == -1 or now >= @on_at[i] + (@loads[i].min_on else 0))
+  for i in all.sorted_by(i => (@loads[i].priority, not has_had_time[i], @on_at[i])) {
+    if not @is_running(i) or @fits(@draw(demands)) { continue }
+    if not has_had_time[i] and @is_safe(@draw(demands)) { continue }
+    if all.any(j => @is_running(j) and @loads[j].priority < @loads[i].priority) { continue }
     @off_at[i] = now
     lines.push("{now}: shed {i}")
   }
 
-  has_shed = not lines.is_empty()
   for i in all.sorted_by(i => (-@loads[i].priority, @off_at[i] else 0)) {
     shed_at = @off_at[i] else continue
     draw = @draw(demands) + demands[i]
-    if has_shed or now < shed_at + @loads[i].min_off or draw > 100 or not @fits(draw) { continue }
+    if is_over or now < shed_at + @loads[i].min_off or draw > 100 or not @fits(draw) { continue }
     if all.any(j => @off_at[j] is not none and @loads[j].priority > @loads[i].priority) { continue }
     @off_at[i] = none
     @on_at[i] = now
@@ -174,6 +254,9 @@ fn Model.step(edit self, demands: [Int]) -> List<Text> {
   @history.push(@draw(demands))
   lines
 }
+
+// Whether a sheddable load is on.
+fn Model.is_running(self, i: Int) -> Bool { not @loads[i].is_critical and @off_at[i] is none }
 
 fn Model.draw(self, demands: [Int]) -> Int {
   var total = 0
@@ -185,7 +268,15 @@ fn Model.draw(self, demands: [Int]) -> Int {
 }
 
 fn Model.fits(self, draw: Int) -> Bool {
-  reserve = if @loads.count(load => load.is_critical) >= 3 { 100 } else { 90 }
+  @leaves_room(draw, if @loads.count(load => load.is_critical) >= 3 { 100 } else { 90 })
+}
+
+// Whether the limit holds with this draw, whatever the critical loads go on to draw within it.
+fn Model.is_safe(self, draw: Int) -> Bool {
+  @leaves_room(draw, min(@loads.count(load => load.is_critical) * 40, 100))
+}
+
+fn Model.leaves_room(self, draw: Int, reserve: Int) -> Bool {
   var future = copy @history.last_items(14)
   for minute in 0..15 {
     future.push(if minute == 0 { draw } else { reserve })
