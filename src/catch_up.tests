@@ -1,18 +1,8 @@
 // Whole reports for files that have the catch-up columns, as the owner gave them.
-import server/scenarios { CommandResult, run_command }
-import ./main
+import server/scenarios { CommandResult }
+import ./whole_reports { replay }
 
 const header = "name,rating_kw,priority,min_off_minutes,critical,catch_up_percent"
-
-fn replay(file: Str, options: Str) -> CommandResult {
-  var result = CommandResult {}
-  scenarios.run(main.main, autostart: false, () => {
-    scenarios.write_file("loads.csv", file)
-    result = run_command("loads.csv {options}")
-  })
-
-  result
-}
 
 test "a charger makes up all that it deferred" with scenarios {
   file = """
