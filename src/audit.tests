@@ -1,7 +1,7 @@
 // Checks the spec's rules against nothing but the printed report, for generated buildings, and
 // works out each of its figures again from the sheds and restores that it lists.
 import server/scenarios { run_command }
-import ./loads { Kilowatts, Load, Wait }
+import ./loads { Kilowatts, Load, Minutes, Wait }
 import ./main
 import ./profile { Profiles }
 
@@ -13,6 +13,9 @@ data Sketch { size: Small, priority: Small, min_off: Small, is_critical: Bool }
 const percents: List<loads.Percent?> = [none, 1, 33, 90, 100]
 const waits: List<Wait?> = [none, 1, 7, 45, 10_080]
 data Cells { percent: Small, wait: Small }
+
+// The longest outlasts the period.
+const min_ons: List<Minutes?> = [none, 2, 8, 30, 600]
 
 const minutes = 360
 
@@ -32,6 +35,10 @@ fn with_cells(building: [Load], cells: [Cells; 5]) -> List<Load> {
     catch_up_percent: percents[cells[i].percent],
     catch_up_minutes: waits[cells[i].wait],
   })
+}
+
+fn with_min_ons(building: [Load], choices: [Small; 5]) -> List<Load> {
+  List.filled_by(5, i => Load { ..building[i], min_on: min_ons[choices[i]] })
 }
 
 test "the printed report keeps every rule" (sketches: [Sketch; 5], percent: Percent, seed: u64)
@@ -62,6 +69,48 @@ test "the columns change nothing unless a sheddable load has a percent above 0" 
     .map(load => if load.is_critical { load } else { Load { ..load, catch_up_percent: 0 } })
   limit = plain.sum(load => load.rating.units) * percent / 100
   expect printed_report(building, limit, 1) == printed_report(plain, limit, 1)
+}
+
+test "the printed report keeps every rule with minimum on times" (
+  sketches: [Sketch; 5],
+  cells: [Cells; 5],
+  choices: [Small; 5],
+  percent: Percent,
+  seed: u64,
+) with scenarios {
+  building = with_min_ons(with_cells(sketched(sketches), cells), choices)
+  limit = building.sum(load => load.rating.units) * percent / 100
+  audit(building, limit, seed, printed_report(building, limit, seed))
+}
+
+test "minimum on times change nothing unless a sheddable load has one above 0" (
+  sketches: [Sketch; 5],
+  cells: [Cells; 5],
+  choices: [Small; 5],
+  percent: Percent,
+) with scenarios {
+  plain = with_cells(sketched(sketches), cells)
+  building = with_min_ons(plain, choices)
+    .map(load => if load.is_critical { load } else { Load { ..load, min_on: 0 } })
+  limit = plain.sum(load => load.rating.units) * percent / 100
+  expect printed_report(building, limit, 1) == printed_report(plain, limit, 1)
+}
+
+// A generated building needn't have to choose between a minimum on time and the limit.
+test "the limit holds when loads can't be spared for all of their time" with scenarios {
+  building = List.filled_by(5, i => Load {
+    name: "{i}",
+    rating: 40,
+    priority: i / 2,
+    min_off: 5,
+    is_critical: i == 4,
+    catch_up_percent: 100,
+    min_on: if i == 3 { none } else { 600 },
+  })
+
+  report = printed_report(building, 110_000, 1)
+  expect report.count(" shed     0:") > 1 and report.contains("never went over the limit")
+  audit(building, 110_000, 1, report)
 }
 
 // The last two loads are so small that a debt can round down to nothing, so they settle while
@@ -99,13 +148,17 @@ test "the printed report keeps separate overruns apart" with scenarios {
 
 fn printed_report(building: [Load], limit: Int, seed: u64) -> Text {
   has_cells = building.any(load => (load.catch_up_percent else load.catch_up_minutes) is not none)
+  has_min_on = building.any(load => load.min_on is not none)
   var file = "name,rating_kw,priority,min_off_minutes,critical", report = ""
   if has_cells { file.add(",catch_up_percent,catch_up_minutes") }
+  if has_min_on { file.add(",min_on_minutes") }
   for load in building {
     file.add("\n{load.name},{load.rating},{load.priority},{load.min_off},{load.is_critical}")
     if has_cells {
       file.add(",{cell(load.catch_up_percent)},{cell(load.catch_up_minutes)}")
     }
+
+    if has_min_on { file.add(",{cell(load.min_on)}") }
   }
 
   scenarios.run(main.main, autostart: false, () => {
@@ -127,6 +180,8 @@ data Audit {
   building: List<Load>,
   limit: Int,
   shed_at: List<Int?> = List.filled(5, none),
+  spared_until: List<Int> = List.filled(5, 0),
+  began_over: Bool = false,  // Whether this minute began with a draw over the allowance.
   accounts: List<Account> = List.filled(5, Account {}),
   draws: List<Int> = [],
   unlimited_draws: List<Int> = [],
@@ -174,6 +229,8 @@ fn Audit.begin_minute(edit self, demands: [Int]) {
     wanted = min(demands[i] + @ledgers[i].left.sum(), load.rating.units)
     @catch_ups[i] = if @shed_at[i] is none { wanted - demands[i] } else { 0 }
   }
+
+  @began_over = @draw(demands) > @allowance()
 }
 
 // Brings each ledger to the end of the minute, and gives the lines for the loads that settle.
@@ -224,6 +281,11 @@ fn Audit.switch(edit self, line: Str, demands: [Int]) {
       expect other.is_critical or other.priority >= load.priority or @shed_at[j] is not none
     }
 
+    if now < @spared_until[i] {
+      expect @draw(demands) > @ceiling()
+      expect @next_in_line().all(j => now < @spared_until[j])
+    }
+
     allowed = @allowance()
     reason = if allowed > 0 { "allows {kilowatts(allowed)}" } else { "has no room left" }
     catch_up = @draw(demands) - @total_of_running(demands)
@@ -235,8 +297,9 @@ fn Audit.switch(edit self, line: Str, demands: [Int]) {
     @accounts[i].sheds += 1
   } else {
     minutes_off = now - (@shed_at[i] else panic("only a load that's off is restored"))
-    expect minutes_off >= load.min_off
+    expect minutes_off >= load.min_off and not @began_over
     @shed_at[i] = none
+    @spared_until[i] = now + (load.min_on else 0)
 
     allowed = min(@allowance(), @limit)
     expect @draw(demands) <= allowed
@@ -247,6 +310,13 @@ fn Audit.switch(edit self, line: Str, demands: [Int]) {
 }
 
 fn Audit.reading(edit self, line: Str, demands: [Int]) {
+  // The draw is only left over the allowance if all that could be shed next are spared.
+  if @draw(demands) > @allowance() {
+    for i in @next_in_line() {
+      expect @draws.size < @spared_until[i] and @draw(demands) <= @ceiling()
+    }
+  }
+
   var critical = 0
   for i, edit account in @accounts {
     if @building[i].is_critical { critical += demands[i] }
@@ -272,6 +342,13 @@ fn Audit.reading(edit self, line: Str, demands: [Int]) {
   }
 }
 
+// The running sheddable loads of the lowest priority.
+fn Audit.next_in_line(self) -> List<Int> {
+  all: List<Int> = [0, 1, 2, 3, 4]
+  running = all.filter(i => not @building[i].is_critical and @shed_at[i] is none)
+  running.filter(i => running.all(j => @building[i].priority <= @building[j].priority))
+}
+
 fn Audit.draw(self, demands: [Int]) -> Int {
   @total_of_running(demands) + @total_of_running(@catch_ups)
 }
@@ -285,10 +362,15 @@ fn Audit.total_of_running(self, powers: [Int]) -> Int {
   total
 }
 
-// The most that the coming minute may draw, and still leave the reserve for each of the next 14.
-fn Audit.allowance(self) -> Int {
+fn Audit.allowance(self) -> Int { @most_leaving(@limit * 9 / 10) }
+
+fn Audit.ceiling(self) -> Int { @most_leaving(0) }
+
+// The most that the coming minute may draw, and still leave each of the next 14 either `least` or
+// the critical loads' ratings, whichever is more, up to the limit.
+fn Audit.most_leaving(self, least: Int) -> Int {
   critical = @building.filter(load => load.is_critical).sum(load => load.rating.units)
-  reserve = min(max(@limit * 9 / 10, critical), @limit)
+  reserve = min(max(least, critical), @limit)
   spare =
     List.filled_by(15, kept => 15 * @limit - @draws.last_items(kept).sum() - (14 - kept) * reserve)
   spare.min() else panic("there are fifteen")
