@@ -26,6 +26,7 @@ pub type Limiter {
 
   // The reserve is 90% of the limit, or the critical loads' ratings, up to the whole limit.
   claim @reserve == min(max(@limit * 9 / 10, critical_total(@loads, ratings(@loads))), @limit)
+  claim @critical_reserve == min(critical_total(@loads, ratings(@loads)), @limit)
 
   // A critical load is never off.
   claim every i, load in @loads {
@@ -44,7 +45,7 @@ pub type Limiter {
 pub fn Limiter.new(take loads: List<Load>, limit: Kilowatts) -> Limiter {
   claim result.loads == old loads and result.limit == limit.units and result.now == 0
   claim every switch in result.switches { not switch.is_off and switch.since < 0 }
-  claim result.has_room()
+  claim result.has_room() and result.has_whole_reserve()
 
   critical = loads.sum(load => if load.is_critical { load.rating.units } else { 0 })
   critical_reserve = min(critical, limit.units)
@@ -77,6 +78,13 @@ pub fn Limiter.step(edit self, demands: [Int], catch_ups: [Int]) -> List<Event> 
     @has_room() and @window.draws.sum() <= 15 * @limit
   }
 
+  // Only sparing a load can use up the reserve that they leave.
+  claim if (old self).has_whole_reserve()
+      and is_manageable(@loads, demands, @limit)
+      and every i, load in @loads { load.is_critical or (old self).has_had_time(i) } {
+    @has_whole_reserve()
+  }
+
   // A load's clock restarts when it's switched, and at no other time.
   claim every i, switch in @switches {
     switch.since
@@ -98,14 +106,36 @@ pub fn Limiter.step(edit self, demands: [Int], catch_ups: [Int]) -> List<Event> 
   // Sheds go from the lowest priority up, restores from the highest down, and they never mix.
   claim is_in_order(result, @loads)
 
-  // Equals take turns. None that's left on had been on longer than one that was shed.
+  // A load is shed before it has had its minimum on time only if the draw, with it on, would take
+  // the rolling demand over the limit, now or once the critical loads drew all that they might.
+  claim every event in result {
+    if event.change is :shed(_) and not (old self).has_had_time(event.load) {
+      not (old self).is_safe(event.draw)
+    }
+  }
+
+  // The draw is only left over the allowance to spare a load. Any other that's still on is waiting
+  // for one of lower priority.
+  claim if served(@switches, demands) > (old @window).allowance(@limit, @reserve) {
+    every i in 0..@loads.size {
+      if @is_next_in_line(i) { not (old self).has_had_time(i) }
+    }
+  }
+
+  // A minute that asks for more than the allowance has no restores, even if it has no sheds.
+  claim if served(old @switches, demands) > (old @window).allowance(@limit, @reserve) {
+    every event in result { event.change is :shed(_) }
+  }
+
+  // Equals take turns. None that's left on had been on longer than one that was shed, unless it was
+  // spared. And none that had had its time is left on while one that hadn't is shed.
   claim every event in result {
     every i, load in @loads {
       if event.change is :shed(_)
           and load.priority == @loads[event.load].priority
           and not load.is_critical
           and not @switches[i].is_off {
-        (old @switches)[event.load].since <= @switches[i].since
+        (old self).goes_before(event.load, i)
       }
     }
   }
@@ -182,15 +212,23 @@ pub fn Limiter.step(edit self, demands: [Int], catch_ups: [Int]) -> List<Event> 
   }
 
   draw = @draw(demands)
-  prove if @is_all_shed() and is_manageable(@loads, demands, @limit) { draw <= @reserve } by {
+  prove if @is_all_shed() and is_manageable(@loads, demands, @limit) {
+    draw <= @critical_reserve
+  } by {
     critical_loads_fit(self, demands)
   }
 
   spec earlier = @window
   @window.push(draw)
-  prove if draw <= allowance { @has_room() and @window.draws.sum() <= 15 * @limit } by {
-    // This is why the limit goes on holding: each minute leaves room for the next.
+  prove if draw <= allowance { @has_whole_reserve() } by {
     window.keeps_room(earlier, @window, draw, @limit, @reserve)
+  }
+
+  prove if draw <= allowance or (old self).is_safe(draw) {
+    @has_room() and @window.draws.sum() <= 15 * @limit
+  } by {
+    // This is why the limit goes on holding: each minute leaves room for the next.
+    window.keeps_room(earlier, @window, draw, @limit, @critical_reserve)
   }
 
   @now += 1
@@ -212,21 +250,40 @@ fn Limiter.draw(self, demands: [Int]) -> Int {
 fn Limiter.shed_down_to(edit self, allowed: Int, demands: [Int], catch_ups: [Int]) -> List<Event> {
   require demands.size == @loads.size and catch_ups.size == @loads.size
   claim identical(self, Limiter { ..old self, switches: @switches })
-  claim served(@switches, demands) <= allowed or @is_all_shed()
+  claim served(@switches, demands) <= allowed
+    or @is_safe(served(@switches, demands))
+    or @is_all_shed()
+  claim if served(@switches, demands) > allowed {
+    every i in 0..@loads.size {
+      if @is_next_in_line(i) { not (old self).has_had_time(i) }
+    }
+  }
+
+  claim if every i, load in @loads { load.is_critical or (old self).has_had_time(i) } {
+    served(@switches, demands) <= allowed or @is_all_shed()
+  }
+
+  claim every event in result {
+    (old self).has_had_time(event.load) or not @is_safe(event.draw)
+  }
+
   claim every i, switch in @switches {
     switch == (old @switches)[i]
       or (not (old @switches)[i].is_off and switch == Switch { is_off: true, since: @now })
   }
 
   claim reports(result, old @switches, @switches)
-  claim every event in result { event.draw > allowed and event.allowed == allowed }
+  claim every event in result {
+    event.change is :shed(_) and event.draw > allowed and event.allowed == allowed
+  }
+
   claim gives_true_draws(result, served(old @switches, demands), demands)
   claim gives_true_catch_ups(result, served(old @switches, catch_ups), catch_ups)
   claim is_in_order(result, @loads)
   claim every event in result {
     every i, load in @loads {
       if @can_shed(i) and load.priority == @loads[event.load].priority {
-        (old @switches)[event.load].since <= @switches[i].since
+        (old self).goes_before(event.load, i)
       }
     }
   }
@@ -268,7 +325,8 @@ fn Limiter.next_to_shed(self) -> Size? {
   claim if result is some(chosen) {
     chosen < @loads.size and @can_shed(chosen) and every i, load in @loads {
       if @can_shed(i) {
-        (@loads[chosen].priority, @switches[chosen].since) <= (load.priority, @switches[i].since)
+        @loads[chosen].priority < load.priority
+          or (@loads[chosen].priority == load.priority and @goes_before(chosen, i))
       }
     }
   }
@@ -399,7 +457,39 @@ pub spec fn Limiter.is_outranked(self, load: Int) -> Bool {
   }
 }
 
-pub spec fn Limiter.has_room(self) -> Bool { @window.has_room(@limit, @reserve) }
+// Whether a sheddable load is on, and none of lower priority is.
+pub spec fn Limiter.is_next_in_line(self, load: Int) -> Bool {
+  not @loads[load].is_critical and not @switches[load].is_off and every i, other in @loads {
+    other.is_critical or @switches[i].is_off or other.priority >= @loads[load].priority
+  }
+}
+
+// Whether a load that's on has been so since the replay began, or for its minimum on time.
+pub spec fn Limiter.has_had_time(self, load: Int) -> Bool {
+  @switches[load].since < 0 or @now >= @switches[load].since + (@loads[load].min_on else 0)
+}
+
+// Whether, of two running loads of equal priority, `first` may be shed while `second` stays on.
+pub spec fn Limiter.goes_before(self, first: Int, second: Int) -> Bool {
+  if @has_had_time(first) == @has_had_time(second) {
+    @switches[first].since <= @switches[second].since
+  } else {
+    @has_had_time(first)
+  }
+}
+
+// Whether the rolling demand stays within the limit if the coming minute draws `draw`, and each one
+// after it draws the critical loads' ratings, up to the limit.
+pub spec fn Limiter.is_safe(self, draw: Int) -> Bool {
+  every ahead in 0..15 {
+    @window.draws[ahead + 1..].sum() + draw + ahead * @critical_reserve <= 15 * @limit
+  }
+}
+
+// Whether the window has room for the critical loads' ratings, up to the limit.
+pub spec fn Limiter.has_room(self) -> Bool { @window.has_room(@limit, @critical_reserve) }
+
+pub spec fn Limiter.has_whole_reserve(self) -> Bool { @window.has_room(@limit, @reserve) }
 
 // Whether each load asks for no more than its rating, and the critical ones alone fit the limit.
 pub spec fn is_manageable(loads: [Load], demands: [Int], limit: Int) -> Bool {
@@ -470,10 +560,10 @@ spec fn share(switches: [Switch], demands: [Int], i: Int) -> Int {
   if switches.get(i) is some(switch) and not switch.is_off { demands.get(i) else 0 } else { 0 }
 }
 
-// With every sheddable load off, what's left fits in the reserve.
+// With every sheddable load off, what's left fits in the critical loads' part of the reserve.
 proof fn critical_loads_fit(limiter: Limiter, demands: [Int]) {
   require limiter.is_all_shed(), is_manageable(limiter.loads, demands, limiter.limit)
-  claim served(limiter.switches, demands) <= limiter.reserve
+  claim served(limiter.switches, demands) <= limiter.critical_reserve
 }
 
 // Switching a load changes the draw by just what that load asks for.
