@@ -294,6 +294,8 @@ fn Limiter.shed_down_to(edit self, allowed: Int, demands: [Int], catch_ups: [Int
     invariant catch_up == draw_after(events, served(old @switches, catch_ups), catch_ups)
     invariant served(@switches, demands)
       == draw_after(events, served(old @switches, demands), demands)
+
+    // This is why the sheds are in order: none so far outranks a load that's still to be shed.
     invariant every event in events {
       event.change is :shed(_) and every i, load in @loads {
         if @can_shed(i) { @loads[event.load].priority <= load.priority }
