@@ -7,7 +7,7 @@ shedding loads by priority to hold the rolling fifteen-minute demand under a lim
 ## Running it
 
 List the loads in a CSV file with these columns, as [examples/office.csv](examples/office.csv) does.
-The last two may be left out.
+The last three may be left out.
 
 | Column | Meaning |
 |-|-|
@@ -18,6 +18,7 @@ The last two may be left out.
 | `critical` | `yes` if it may never be shed, or else `no`. |
 | `catch_up_percent` | Optional. How much of its deferred energy it [makes up later](#catching-up), a whole number from 0 to 100. Blank is 0. |
 | `catch_up_minutes` | Optional. How long that energy can wait, from 1 to 10080. Blank is forever. |
+| `min_on_minutes` | Optional. How long it's [spared after each restore](#minimum-on-time), as far as the limit allows. A whole number, 0 or more. Blank is 0. |
 
     stet build -o tmp/demand-limiter
     tmp/demand-limiter examples/office.csv --limit 400 --hours 1
@@ -65,8 +66,8 @@ out, but can't use up the room that the important loads will need. If the critic
 come to the whole limit, there's no room for a burst at all.
 
 If the running loads ask for more than that, it sheds them from the lowest priority up until the
-rest fit. Otherwise it restores loads from the highest priority down, once each has had its minimum
-off time and fits under both the allowance and the limit.
+rest fit, or the next can be [spared](#minimum-on-time). Otherwise it restores loads from the highest
+priority down, once each has had its minimum off time and fits under both the allowance and the limit.
 
 Deferred energy is what a load's profile asked for while the load was off. It isn't made up later,
 unless the load has a `catch_up_percent`.
@@ -119,6 +120,34 @@ Catch-up counts in the rolling demand, but not in the figures without the limite
 Deferred kWh. So it can make the peak with the limiter the higher one, and Peak avoided is then
 negative.
 
+## Minimum on time
+
+Short runs wear out a compressor, so the limiter spares a load until it has had its `min_on_minutes`.
+With 8, a load that's restored at 00:25 can be shed in the minute that starts at 00:33. One that has
+been on since the replay began has already had its time. The column has no effect on a critical
+load, and plays no part in a restore.
+
+When the running loads ask for more than the window allows, the limiter sheds those that have had
+their time, in the usual order. A spared load goes on drawing all that it asks for, with its
+catch-up, and may use up the reserve. Sparing prints nothing, and such a minute has no restores.
+
+**Priority and the limit still come first, so a run can be cut short.**
+- While a load is spared, no load of higher priority is shed either.
+- A load is shed before it has had its time if the draw would otherwise take the rolling demand over
+  the limit, or leave the next fourteen minutes less than the critical loads' ratings (up to the
+  whole limit). That shed's line looks like any other. If those ratings come to 90% of the limit,
+  there's no reserve left to use, and sparing only chooses among loads of equal priority.
+
+Reserve that's used up has to be won back, which can shed more important loads afterward. This is
+the depot example at 150 kW for 720 hours, where the limit holds each time:
+
+| The chiller's `min_on_minutes` | Its runs | Cut short | Shortest, in minutes | Sheds of the air handlers |
+|-:|-:|-:|-:|-:|
+| 0 | 1,184 | 0 | 3 | 0 |
+| 5 | 1,158 | 0 | 5 | 2 |
+| 8 | 1,061 | 5 | 7 | 621 |
+| 10 | 857 | 484 | 7 | 724 |
+
 ## What's proved, and what's tested
 
 **Proved of a whole replay,** for any loads, limit and length, and any demands within the loads'
@@ -157,8 +186,14 @@ and `Backlog`.
   that it was held against.
 - If the running loads fit, no load is left off that has had its minimum off time, would fit, and
   isn't waiting for a more important one.
-- Among loads of equal priority, none is left on that had been on longer than one that's shed. None
-  that has rested and would fit is left off for one that had been off for less time.
+- If they don't fit, nothing is restored. The draw is then left over the allowance only if every
+  sheddable load is off, or none of the lowest priority that's still on has had its minimum on time.
+- A load is shed before it has had its time only if, with it on, the rolling demand would go over the
+  limit, at once or if the next fourteen minutes drew the critical loads' ratings (up to the limit).
+- Among loads of equal priority, none that has had its time is left on while one that hasn't is shed.
+  Otherwise none is left on that had been on longer than one that's shed, unless it's short of its
+  time and that one isn't. None that has rested and would fit is left off for one that had been off
+  for less time.
 
 **Proved of the command's loop,** `print_replay` in [src/main.stet](src/main.stet): it replays the
 loads and the limit that it's given, one minute after another, each with that minute's demands, and
@@ -180,6 +215,7 @@ put into words.
 - Each spell's length and figures, when a load settles, and its longest spell.
 - That the limiter's decisions are on the profiles' demands plus the catch-up, and that keeping one
   total for each load comes to the same as making up each minute's energy, oldest first.
-- That the report is the same without the catch-up columns, if no sheddable load's percent is above 0.
+- That the report is the same without the catch-up columns, if no sheddable load's percent is above 0,
+  and without `min_on_minutes`, if no sheddable load's is above 0.
 - The printed report, including that each event is printed, and the rounding to kWh. On generated
   buildings, the rules are checked again from its text, and every figure in it is worked out again.
