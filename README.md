@@ -158,7 +158,8 @@ and `Backlog`.
   listed from the lowest priority up and restores from the highest down, and the two never mix.
 - A critical load is never shed.
 - The rolling demand is the average of what the running loads drew in the last fifteen minutes,
-  with their catch-up. It's over the limit only while every sheddable load is off.
+  with their catch-up. Minutes before the replay count as drawing nothing.
+- The rolling demand is over the limit only while every sheddable load is off.
 - The recorded intervals cover exactly the minutes that were over. They're in order, never touch or
   overlap, and each has the highest rolling demand of its minutes.
 - As long as the critical loads alone have drawn no more than the limit in any one minute, the
@@ -172,15 +173,18 @@ and `Backlog`.
   ever owes anything, and the limiter never makes the peak worse.
 - A load comes to owe its percent of what it defers each minute, rounded down. Before rounding to
   kWh, all of that is made up, expired or still owed, exactly once.
-- A load that begins a minute on asks for all that it owes, up to its rating, and one that begins it
-  off has no catch-up. It makes that up just if it's left on.
+- A load that's on at the start of a minute asks for all that it owes, up to its rating, and makes
+  that up unless it's shed. One that's off at the start has no catch-up in that minute.
 - A load never owes more than it came to owe in the last `catch_up_minutes`, so nothing is made up
-  late, and nothing expires until that needs it to. It keeps a record of at most that many minutes,
+  late, and only what's owed beyond that expires. It keeps a record of at most that many minutes,
   and of none if its energy can wait forever.
 - A shed gives the catch-up of all the loads that are still on.
 
-**Proved of each minute's decision,** in [src/limiter.stet](src/limiter.stet):
-- The reserve and the allowance are as described above.
+**Proved of each minute's decision,** in [src/limiter.stet](src/limiter.stet). These rules go by
+what the limiter is told that each load asks for. That it's told the profile's demand plus the
+catch-up is only tested.
+- The reserve and the allowance are worked out as described above. The reserve isn't always kept,
+  since a spared load may use it up.
 - A load is shed only if the draw is over the allowance with it on, and restored only if the draw
   then fits under both the allowance and the limit. The event gives that draw, and the figure
   that it was held against.
@@ -188,12 +192,13 @@ and `Backlog`.
   isn't waiting for a more important one.
 - If they don't fit, nothing is restored. The draw is then left over the allowance only if every
   sheddable load is off, or none of the lowest priority that's still on has had its minimum on time.
-- A load is shed before it has had its time only if, with it on, the rolling demand would go over the
-  limit, at once or if the next fourteen minutes drew the critical loads' ratings (up to the limit).
-- Among loads of equal priority, none that has had its time is left on while one that hasn't is shed.
-  Otherwise none is left on that had been on longer than one that's shed, unless it's short of its
-  time and that one isn't. None that has rested and would fit is left off for one that had been off
-  for less time.
+- **A minimum on time isn't guaranteed.** A load is shed early only if the building's draw would
+  otherwise take the rolling demand over the limit, either at once or if the critical loads drew
+  their full ratings (up to the limit) for the next fourteen minutes. That draw includes the more
+  important loads, which can't be shed first. So a run can be cut short well under the limit.
+- Loads of equal priority take turns. Those that have had their minimum on time are shed before
+  those that haven't, and in each group, the one that has been on longest goes first. Of those that
+  have had their minimum off time and would fit, the one that has been off longest is restored first.
 
 **Proved of the command's loop,** `print_replay` in [src/main.stet](src/main.stet): it replays the
 loads and the limit that it's given, one minute after another, each with that minute's demands, and
@@ -213,8 +218,7 @@ put into words.
 - That the file's order settles any other tie, and the order in which loads of equal priority are
   listed within a minute. The limiter is compared with a plain model on generated buildings.
 - Each spell's length and figures, when a load settles, and its longest spell.
-- That the limiter's decisions are on the profiles' demands plus the catch-up, and that keeping one
-  total for each load comes to the same as making up each minute's energy, oldest first.
+- That catch-up makes up the oldest energy first.
 - That the report is the same without the catch-up columns, if no sheddable load's percent is above 0,
   and without `min_on_minutes`, if no sheddable load's is above 0.
 - The printed report, including that each event is printed, and the rounding to kWh. On generated
