@@ -45,3 +45,44 @@ examples/depot.csv with a `min_on_minutes` column, for 720 hours with seed 1.
 5. **A large load that seldom fits keeps every less important one off.** In examples/office.csv at
    200 kW, the air handlers, the pump and both chargers are off all day behind the chiller, while
    the building averages 126 kW. This isn't new, and NOTES.md now gives it as a rule.
+
+## 2027-01-07, of acd3584 (second review: profiles, names, and one run against another)
+**No bug was found.**
+
+### What was tried
+- The profiles, which the last review took on trust: a year for each of seven seeds, a day for 500
+  seeds, 40 similar names, and 1,000,000 hours. They stayed within 24% to 95% of the rating, moved by
+  about 1% of it a minute at most, and showed no repeats, drift or pattern by time of day.
+- 1,000 random buildings, each run again with a change that shouldn't matter: `--every`, a longer
+  period, the order of the columns, the order of rows with no ties, rescaled priorities, and a
+  critical load's other cells. Without the newer settings, each report was the same, byte for byte,
+  as from the builds before catch-up (cca20cf) and before the minimum on time (85a99fa).
+- 38 pairs of similar names, names in other scripts, cells as spreadsheets write them, input from a
+  pipe, and a slow reader of the report.
+- Time and memory: 10,000 equal chargers with catch-up took 10 s for a day. Loads that never settle
+  took 1 MB for both 1,000 and 100,000 hours, and 144,239 intervals over the limit took 24 MB.
+
+### For the owner to decide
+The first three follow the rules as written, but could hurt a user. The seed is 1 unless it's given.
+
+1. **Among equals, a large load may never get its turn.** Take the row `Bus charger,100,1,15,no` and
+   eight from `Charger 1,22,1,15,no` to `Charger 8,22,1,15,no`, under the first five headings, with
+   `--limit 100 --hours 720`. The bus charger is shed at 00:01 and stays off for the other 43,199
+   minutes, while each of its equals is on for 84% to 91% of them. Nine of ten seeds never restore it.
+   It would fit: with priority 2 it's never shed. But the small ones take the room as it comes free,
+   and only loads that fit take turns. A 1 kW load of priority 0 is then off all month too.
+2. **Catch-up can take away most of a load's energy.** In examples/depot.csv at 130 kW for 720 hours,
+   the chiller gets 13,139 kWh and 90 sheds without the catch-up columns. With them it gets 4,308 kWh,
+   counting what it makes up, and 729 sheds, and the rolling demand never passes 118.932 kW. At
+   110 kW, all 191 of its runs last one minute. README.md warns of the switching, but someone who is
+   choosing a limit may not expect that the room under it goes unused.
+3. **The limit can be passed where shedding earlier would have held it.** NOTES.md names this gap.
+   `Lights,100,9,0,yes` alone, with `--limit 81.432 --seed 145`, never goes over. Add `Fan,1,1,5,no`,
+   and it's 0.312 kW over, under the heading "with every sheddable load off", which reads as if
+   nothing could have been done. With the limit at the lights' own peak, 125 of 200 seeds go over,
+   none by more. With a 10 kW pump in the fan's place, none does.
+4. **Some names that look alike are both accepted.** They are `Pump` with and without a zero-width
+   space (U+200B), `Pump 1` with a plain and a no-break space, and Turkish `IŞIK` and `Işık`. NOTES.md
+   refuses names that are "printed the same, or that differ only in case". These differ in what's
+   printed, and the last is a pair only by Turkish rules, so they aren't counted as a bug. But a row
+   that's pasted twice in such a form is counted twice, with no warning.
