@@ -1,0 +1,67 @@
+// How the whole command reads a file's headings, in the cases that the owner gave.
+import server/scenarios { CommandResult }
+import ./whole_reports { replay }
+
+const header = "name,rating_kw,priority,min_off_minutes,critical"
+
+fn refusal(message: Str) -> CommandResult {
+  CommandResult { exit_code: 2, stderr: "demand-limiter: loads.csv: {message}\n" }
+}
+
+test "a setting is used however its heading is spaced" with scenarios {
+  min_on = each("\u{200b}min_on_minutes\u{a0}", "min on minutes", "min_on_minutes\u{a0}")
+  file = """
+    Name,Rating kW,priority,MinOffMinutes,critical,Catch-up percent,{min_on},Minor faults
+    Lights,50,9,0,yes,,,none
+    Chiller,60,2,10,no,100,8,leak
+
+    """
+
+  stdout = """
+    day 1 00:13  shed     Chiller: drawing 85.865 kW, but the window allows 83.872 kW
+    day 1 00:25  restore  Chiller: off 12 min (minimum 10), and 84.798 kW fits in 85.000 kW
+    day 1 00:33  shed     Chiller: drawing 98.846 kW, but the window allows 37.405 kW (14.780 kW is catch-up)
+    day 1 00:48  restore  Chiller: off 15 min (minimum 10), and 84.976 kW fits in 85.000 kW
+    day 1 00:56  shed     Chiller: drawing 99.041 kW, but the window allows 36.269 kW (15.877 kW is catch-up)
+    day 1 01:00  demand   70.283 kW (84.046 kW without the limiter)
+
+    Limit                     85.000 kW
+    Peak without the limiter  85.866 kW  at day 1 00:20
+    Peak with the limiter     79.639 kW  at day 1 00:15
+    Peak avoided               6.227 kW
+
+    The rolling demand never went over the limit.
+
+    Load     Priority  Sheds  Minutes off  Served kWh  Deferred kWh
+    Lights   critical      0            0      39.464         0.000
+    Chiller         2      3           31      22.003        23.443
+    Total                                      61.467        23.443
+
+    Load     Longest behind  Made up kWh  Expired kWh  Still owed kWh
+    Chiller              47        3.497        0.000          19.946
+    Total                          3.497        0.000          19.946
+
+    """
+
+  expect replay(file, "--limit 85 --hours 1 --seed 9 --every 60") == CommandResult { stdout }
+}
+
+test "a heading that only begins like an optional one is refused, and quoted" with scenarios {
+  (typed, quoted) = each(
+    ("Minimum on time", "Minimum on time"),
+    ("Catch-up %", "Catch-up %"),
+    ("Catch-up notes", "Catch-up notes"),
+    ("min_on", "min_on"),
+    (" Min\u{a0}on\u{200b} ", " Min\u{a0}on\u{200b} "),
+    ("\"min\u{200f} on\n\u{1b}[2J \"\"a\\b\"\"\"", "min on\u{fffd}\u{fffd}[2J \"a\\b\""),
+  )
+  expect replay("{header},{typed}\nChiller,90,2,20,no,10\n", "--limit 100") == refusal(
+    "the heading \"{quoted}\" is too close to an optional one to be ignored: "
+      + "those are catch_up_percent, catch_up_minutes and min_on_minutes"
+  )
+}
+
+test "two spellings of one heading are a repeat" with scenarios {
+  file = "{header},min_on_minutes,min on minutes\nChiller,90,2,20,no,10,5\n"
+  expect replay(file, "--limit 100") == refusal("two columns have the same name, on line 1")
+}
