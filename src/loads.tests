@@ -71,6 +71,65 @@ test "a column that's used can't be given twice" {
     == "two columns have the same name, on line 1"
 }
 
+// Spaces, hyphens, an underscore and invisible characters.
+const fillers: List<Text> = [" ", "\t", "\n", "\u{a0}", "\u{2009}", "\u{202f}", "\u{3000}"]
+  + ["-", "\u{2010}", "\u{2011}", "\u{fe63}", "\u{ff0d}", "_"]
+  + ["\u{ad}", "\u{200b}", "\u{200f}", "\u{202e}", "\u{2060}", "\u{fe0f}", "\u{feff}", "\u{e0001}"]
+
+// How a letter is typed: in which case, and which of the fillers come before it.
+data Stroke { is_capital: Bool, fillers: List<u8> }
+
+// The strokes are used over and over, and the one after the last letter's adds just its fillers.
+fn retyped(letters: Str, strokes: [Stroke; 3]) -> Text {
+  var typed = ""
+  for i in 0..=letters.size {
+    stroke = strokes[i % 3]
+    for choice in stroke.fillers { typed.add(fillers[Int(choice) % fillers.size]) }
+    letter = letters[i..min(i + 1, letters.size)]
+    typed.add(if stroke.is_capital { letter.upper_ascii() } else { letter })
+  }
+
+  typed
+}
+
+const bare_headings: List<Text> = ["name", "ratingkw", "priority", "minoffminutes", "critical"]
+  + ["catchuppercent", "catchupminutes", "minonminutes"]
+
+test "every setting is used, however its heading is typed" (strokes: [Stroke; 3]) {
+  headings = bare_headings.map(letters => "\"{retyped(letters, strokes)}\"").join(",")
+  expect parse("{headings}\nPump,5,1,10,no,60,30,8\n") == [
+    Load {
+      name: "Pump",
+      rating: 5,
+      priority: 1,
+      min_off: 10,
+      is_critical: false,
+      catch_up_percent: 60,
+      catch_up_minutes: 30,
+      min_on: 8,
+    },
+  ]
+}
+
+test "a column can't be given twice, however it's typed" (first: [Stroke; 3], second: [Stroke; 3]) {
+  letters = bare_headings[each(0..8)]
+  expect complaint("\"{retyped(letters, first)}\",\"{retyped(letters, second)}\"\n1,1\n")
+    == "two columns have the same name, on line 1"
+}
+
+test "no heading that begins like an optional one is ignored" (strokes: [Stroke; 3]) {
+  start = each("minon", "minimumon", "catchup")
+  typed = retyped(start + each("", "time", "%", "minutes2", "percents"), strokes)
+  expect complaint("\"{typed}\",{header}10,a,1,1,1,no\n")
+    .starts_with("the heading \"{printed_name(typed)}\" is too close")
+}
+
+test "a heading that's less like a load's own is still ignored" (strokes: [Stroke; 3]) {
+  letters = each("minorfaults", "mino", "minimumo", "catchu", "nocatchup", "minoff", "names")
+  expect parse("\"{retyped(letters, strokes)}\",{header}10,a,1,1,1,no\n")
+    == parse("{header}a,1,1,1,no\n")
+}
+
 test "a bad cell is refused with its column and line" {
   (row, message) = each(
     ("b,0,1,1,no", "rating_kw: must be above 0 and at most 1,000,000 kW"),
