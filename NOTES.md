@@ -70,10 +70,12 @@
 - Power is exact to the watt, and the rolling demand is rounded up. Exactly at the limit isn't over.
   Each energy figure is rounded to the nearest watt-hour by itself, and totals add up those figures.
 - A rating or a limit is above 0 and at most 1,000,000 kW, and a period is at most 1,000,000 hours.
-- The columns may come in any order or case. Extra ones are ignored, even if their headings repeat,
-  but a column that's used can't be given twice. Only the catch-up and minimum on time cells may be
-  blank. A critical load's priority, minimum times and catch-up cells have no effect, but have to be
-  valid. A file with no loads is refused.
+- The columns may come in any order, and the headings of those that are ignored may repeat. Only the
+  catch-up and minimum on time cells may be blank. A critical load's priority, minimum times and
+  catch-up cells have no effect, but have to be valid. A file with no loads is refused.
+- In a heading, a tab or a line break counts as a space. The typographic, no-break, small and
+  full-width hyphens count as hyphens, but a dash doesn't. A heading that's refused for beginning like
+  an optional one is quoted as typed, made safe to print as a name is, with the three optional ones.
 - Each interval over the limit takes memory until the summary is printed.
 - A name is printed without its direction marks, and with U+FFFD for each control character. Two
   loads can't have names that would be printed the same, or that differ only in case.

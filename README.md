@@ -20,6 +20,14 @@ The last three may be left out.
 | `catch_up_minutes` | Optional. How long that energy can wait, from 1 to 10080. Blank is forever. |
 | `min_on_minutes` | Optional. How long it's [spared after each restore](#minimum-on-time), as far as the limit allows. A whole number, 0 or more. Blank is 0. |
 
+Headings are matched without regard to case, spaces of any kind, hyphens, underscores or invisible
+characters (Unicode's default ignorable ones), so `Min on minutes` will do. Two headings that match
+one column are refused as a repeat. So that a mistyped setting isn't dropped, any other heading that,
+read this way, begins with `minon`, `minimumon` or `catchup` is refused, even `Catch-up notes`.
+
+Other extra columns are ignored, so **other misspellings go unnoticed.** With a column headed
+`min_run_minutes`, the replay has no minimum on time, and doesn't say so.
+
     stet build -o tmp/demand-limiter
     tmp/demand-limiter examples/office.csv --limit 400 --hours 1
 
