@@ -113,6 +113,23 @@ test "the limit holds when loads can't be spared for all of their time" with sce
   audit(building, 110_000, 1, report)
 }
 
+// Few of the buildings above cut a run short. Here every load catches up in full, and the critical
+// one leaves little to spare, so most do, and some runs end just as their time is up.
+test "just the runs that are cut short are marked and counted" (choices: [Small; 5], seed: u64)
+    with scenarios {
+  building = List.filled_by(5, i => Load {
+    name: "{i}",
+    rating: if i == 4 { 100 } else { 40 },
+    priority: i / 2,
+    min_off: 5,
+    is_critical: i == 4,
+    catch_up_percent: 100,
+    min_on: 8 - choices[i] * 2,
+  })
+
+  audit(building, 130_000, seed, printed_report(building, 130_000, seed))
+}
+
 // The last two loads are so small that a debt can round down to nothing, so they settle while
 // they're off, and in the same minute.
 test "the printed report keeps each load's spells apart" with scenarios {
@@ -180,6 +197,7 @@ data Audit {
   building: List<Load>,
   limit: Int,
   shed_at: List<Int?> = List.filled(5, none),
+  restored_at: List<Int?> = List.filled(5, none),
   spared_until: List<Int> = List.filled(5, 0),
   began_over: Bool = false,  // Whether this minute began with a draw over the allowance.
   accounts: List<Account> = List.filled(5, Account {}),
@@ -190,7 +208,13 @@ data Audit {
   ledgers: List<Ledger> = List.filled(5, Ledger {}),
 }
 
-data Account { sheds: Int = 0, minutes_off: Int = 0, served: Int = 0, deferred: Int = 0 }
+data Account {
+  sheds: Int = 0,
+  runs_cut_short: Int = 0,
+  minutes_off: Int = 0,
+  served: Int = 0,
+  deferred: Int = 0,
+}
 
 // What's still owed from each minute so far, and each spell, of which the last may not be over.
 data Ledger { left: List<Int> = [], spells: List<Spell> = [] }
@@ -221,7 +245,13 @@ fn audit(building: [Load], limit: Int, seed: u64, report: Str) {
 
   expect audit.draws.size == minutes
   expect lines[end + 1..]
-    == audit.peaks() + [""] + audit.overruns() + [""] + audit.energy() + audit.backlogs()
+    == audit.peaks()
+      + [""]
+      + audit.overruns()
+      + [""]
+      + audit.energy()
+      + audit.backlogs()
+      + audit.short_runs()
 }
 
 fn Audit.begin_minute(edit self, demands: [Int]) {
@@ -281,9 +311,12 @@ fn Audit.switch(edit self, line: Str, demands: [Int]) {
       expect other.is_critical or other.priority >= load.priority or @shed_at[j] is not none
     }
 
-    if now < @spared_until[i] {
+    var mark = ""
+    if @restored_at[i] is some(start) and now < @spared_until[i] {
       expect @draw(demands) > @ceiling()
       expect @next_in_line().all(j => now < @spared_until[j])
+      mark = "; cut short: on {now - start} min (minimum {cell(load.min_on)})"
+      @accounts[i].runs_cut_short += 1
     }
 
     allowed = @allowance()
@@ -293,12 +326,14 @@ fn Audit.switch(edit self, line: Str, demands: [Int]) {
     expect @draw(demands) > allowed
     expect line
       == "{clock(now)} shed {i}: drawing {kilowatts(@draw(demands))}, but the window {reason}{note}"
+        + mark
     @shed_at[i] = now
     @accounts[i].sheds += 1
   } else {
     minutes_off = now - (@shed_at[i] else panic("only a load that's off is restored"))
     expect minutes_off >= load.min_off and not @began_over
     @shed_at[i] = none
+    @restored_at[i] = now
     @spared_until[i] = now + (load.min_on else 0)
 
     allowed = min(@allowance(), @limit)
@@ -437,6 +472,15 @@ fn Audit.backlogs(self) -> List<Text> {
   ["", "Load Longest behind Made up kWh Expired kWh Still owed kWh"]
     + lines
     + ["Total {thousandths(all_made_up)} {thousandths(all_expired)} {thousandths(all_owed)}"]
+}
+
+fn Audit.short_runs(self) -> List<Text> {
+  var lines: List<Text> = ["", "Load Runs cut short"]
+  for i, account in @accounts {
+    if account.runs_cut_short > 0 { lines.push("{i} {account.runs_cut_short}") }
+  }
+
+  if lines.size > 2 { lines } else { [] }
 }
 
 // The highest rolling demand, and the time at which it was first read.
