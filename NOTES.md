@@ -32,6 +32,9 @@
     that column.
 15. A load is shed before it has had its minimum on time only where rule 4 or 5 could otherwise be
     broken, and once every other load that rule 2 lets the limiter shed is off.
+16. A shed is marked as cut short exactly when its load hadn't had its minimum on time, and the table
+    counts exactly those sheds.
+17. Marking changes no decision or figure.
 
 ## Other rules that a user would notice
 - The replay starts at 00:00 on day 1 with every load on. The minutes before it count as drawing
@@ -51,8 +54,8 @@
   minute that starts at 00:33. One that has been on since the replay began has had its time.
 - A minute in which the running loads ask for more than the allowance has no restores, even if
   sparing leaves it with no sheds.
-- An early shed is printed like any other, and quotes the usual allowance. After it, loads that have
-  had their time are shed until the draw fits the allowance, or the next in order can be spared.
+- A shed that cuts a run short quotes the usual allowance. After it, loads that have had their time
+  are shed until the draw fits the allowance, or the next in order can be spared.
 - A load whose profile never fits under the limit stays off, and so does every load of lower
   priority. One that fits only without its catch-up is restored and shed over and over.
 - A load comes to owe its percent of each minute's deferred demand, rounded down to the watt. The

@@ -112,7 +112,7 @@ nothing again:
     day 1 01:30  settled  Van chargers: behind 79 min, made up 12.960 kWh, expired 0.000 kWh
     day 1 02:00  demand   128.556 kW (128.556 kW without the limiter)
 
-The summary ends with a row for each sheddable load whose percent is above 0. Longest behind is in
+The summary gains a row for each sheddable load whose percent is above 0. Longest behind is in
 minutes, and counts a spell that the period's end cuts short.
 
     Load          Longest behind  Made up kWh  Expired kWh  Still owed kWh
@@ -143,8 +143,20 @@ catch-up, and may use up the reserve. Sparing prints nothing, and such a minute 
 - While a load is spared, no load of higher priority is shed either.
 - A load is shed before it has had its time if the draw would otherwise take the rolling demand over
   the limit, or leave the next fourteen minutes less than the critical loads' ratings (up to the
-  whole limit). That shed's line looks like any other. If those ratings come to 90% of the limit,
-  there's no reserve left to use, and sparing only chooses among loads of equal priority.
+  whole limit). If those ratings come to 90% of the limit, there's no reserve left to use, and
+  sparing only chooses among loads of equal priority.
+
+Such a shed ends with the minutes since its load's last restore:
+
+    day 1 00:33  shed     Chiller: drawing 87.224 kW, but the window allows 42.435 kW (27.573 kW is catch-up); cut short: on 5 min (minimum 6)
+
+If any run was cut short, the summary ends with a row for each load that had one, in the file's
+order. A load that has been on since the replay began is never cut short, nor is one that's still
+on when the period ends.
+
+    Load     Runs cut short
+    Chiller               2
+    Charger               1
 
 Reserve that's used up has to be won back, which can shed more important loads afterward. This is
 the depot example at 150 kW for 720 hours, where the limit holds each time:

@@ -15,7 +15,7 @@ pub spec data Minute {
 pub spec fn Minute.is_off(self, load: Int) -> Bool { @off.get(load) else false }
 
 pub spec fn Minute.sheds(self, load: Int) -> Int {
-  @events.count(event => event.load == load and event.change is :shed(_))
+  @events.count(event => event.load == load and event.change is :shed(_, _))
 }
 
 pub spec fn Minute.restores(self, load: Int) -> Int {

@@ -6,8 +6,9 @@ import ./window { Window }
 // `since` is the minute in which the load was last switched, or -1 if it never has been.
 pub data Switch { is_off: Bool = false, since: Int = -1 }
 
-// A shed says how much of its draw is catch-up.
-pub type Change = shed(catch_up: Int) | restore(minutes_off: Int)
+// A shed says how much of its draw is catch-up and, if its load hadn't had its minimum on time, how
+// many minutes it had had.
+pub type Change = shed(catch_up: Int, short_run: Int?) | restore(minutes_off: Int)
 
 // A change, with its reason. `draw` is what the building draws with the load on, which is more than
 // `allowed` for a shed, and within it for a restore.
@@ -109,7 +110,7 @@ pub fn Limiter.step(edit self, demands: [Int], catch_ups: [Int]) -> List<Event> 
   // A load is shed before it has had its minimum on time only if the draw, with it on, would take
   // the rolling demand over the limit, now or once the critical loads drew all that they might.
   claim every event in result {
-    if event.change is :shed(_) and not (old self).has_had_time(event.load) {
+    if event.change is :shed(_, _) and not (old self).has_had_time(event.load) {
       not (old self).is_safe(event.draw)
     }
   }
@@ -124,14 +125,14 @@ pub fn Limiter.step(edit self, demands: [Int], catch_ups: [Int]) -> List<Event> 
 
   // A minute that asks for more than the allowance has no restores, even if it has no sheds.
   claim if served(old @switches, demands) > (old @window).allowance(@limit, @reserve) {
-    every event in result { event.change is :shed(_) }
+    every event in result { event.change is :shed(_, _) }
   }
 
   // Equals take turns. None that's left on had been on longer than one that was shed, unless it was
   // spared. And none that had had its time is left on while one that hadn't is shed.
   claim every event in result {
     every i, load in @loads {
-      if event.change is :shed(_)
+      if event.change is :shed(_, _)
           and load.priority == @loads[event.load].priority
           and not load.is_critical
           and not @switches[i].is_off {
@@ -167,7 +168,7 @@ pub fn Limiter.step(edit self, demands: [Int], catch_ups: [Int]) -> List<Event> 
 
   // Shedding stops as soon as the draw fits.
   claim every event in result {
-    if event.change is :shed(_) { event.draw > (old @window).allowance(@limit, @reserve) }
+    if event.change is :shed(_, _) { event.draw > (old @window).allowance(@limit, @reserve) }
   }
 
   // A restore fits under both the allowance and the limit.
@@ -181,7 +182,7 @@ pub fn Limiter.step(edit self, demands: [Int], catch_ups: [Int]) -> List<Event> 
   claim gives_true_draws(result, served(old @switches, demands), demands)
   claim every event in result {
     event.allowed
-      == if event.change is :shed(_) {
+      == if event.change is :shed(_, _) {
         (old @window).allowance(@limit, @reserve)
       } else {
         min((old @window).allowance(@limit, @reserve), @limit)
@@ -274,7 +275,7 @@ fn Limiter.shed_down_to(edit self, allowed: Int, demands: [Int], catch_ups: [Int
 
   claim reports(result, old @switches, @switches)
   claim every event in result {
-    event.change is :shed(_) and event.draw > allowed and event.allowed == allowed
+    event.change is :shed(_, _) and event.draw > allowed and event.allowed == allowed
   }
 
   claim gives_true_draws(result, served(old @switches, demands), demands)
@@ -297,7 +298,7 @@ fn Limiter.shed_down_to(edit self, allowed: Int, demands: [Int], catch_ups: [Int
 
     // This is why the sheds are in order: none so far outranks a load that's still to be shed.
     invariant every event in events {
-      event.change is :shed(_) and every i, load in @loads {
+      event.change is :shed(_, _) and every i, load in @loads {
         if @can_shed(i) { @loads[event.load].priority <= load.priority }
       }
     }
@@ -308,10 +309,11 @@ fn Limiter.shed_down_to(edit self, allowed: Int, demands: [Int], catch_ups: [Int
 
     // Sparing this load leaves the more important ones on too, since they can't be shed before it.
     if @needs_time(load) and draw <= @ceiling() { return events }
+    short_run: Int? = if @needs_time(load) { @now - @switches[load].since } else { none }
     spec before = @switches
     @switches[load] = Switch { is_off: true, since: @now }
     proof one_switch_changes_the_draw(before, @switches, demands, load)
-    events.push(Event { load, change: :shed(catch_up), draw, allowed })
+    events.push(Event { load, change: :shed(catch_up, short_run), draw, allowed })
     catch_up -= catch_ups[load]
   }
 }
@@ -510,7 +512,7 @@ spec fn ratings(loads: [Load]) -> [Int] { loads.map(load => load.rating.units) }
 pub spec fn reports(events: [Event], before: [Switch], after: [Switch]) -> Bool {
   before.size == after.size
     and (every event in events {
-      event.load < after.size and (event.change is :shed(_)) == after[event.load].is_off
+      event.load < after.size and (event.change is :shed(_, _)) == after[event.load].is_off
     })
     and (every i, switch in after {
       events.count(event => event.load == i)
@@ -522,8 +524,8 @@ pub spec fn reports(events: [Event], before: [Switch], after: [Switch]) -> Bool 
 pub spec fn is_in_order(events: [Event], loads: [Load]) -> Bool {
   (every event in events { event.load < loads.size }) and every i, later in events {
     every earlier in events[..i] {
-      if earlier.change is :shed(_) {
-        later.change is :shed(_) and loads[earlier.load].priority <= loads[later.load].priority
+      if earlier.change is :shed(_, _) {
+        later.change is :shed(_, _) and loads[earlier.load].priority <= loads[later.load].priority
       } else {
         later.change is :restore(_) and loads[earlier.load].priority >= loads[later.load].priority
       }
@@ -535,21 +537,21 @@ pub spec fn is_in_order(events: [Event], loads: [Load]) -> Bool {
 pub spec fn gives_true_draws(events: [Event], start: Int, demands: [Int]) -> Bool {
   every i, event in events {
     event.draw
-      == draw_after(events[..if event.change is :shed(_) { i } else { i + 1 }], start, demands)
+      == draw_after(events[..if event.change is :shed(_, _) { i } else { i + 1 }], start, demands)
   }
 }
 
 // Whether each shed gives the catch-up in its draw, if there was `start` of it before them all.
 pub spec fn gives_true_catch_ups(events: [Event], start: Int, catch_ups: [Int]) -> Bool {
   every i, event in events {
-    if event.change is :shed(catch_up) { catch_up == draw_after(events[..i], start, catch_ups) }
+    if event.change is :shed(catch_up, _) { catch_up == draw_after(events[..i], start, catch_ups) }
   }
 }
 
 spec fn draw_after(events: [Event], start: Int, demands: [Int]) -> Int {
   start + events.sum(event => {
     demand = demands.get(event.load) else 0
-    if event.change is :shed(_) { -demand } else { demand }
+    if event.change is :shed(_, _) { -demand } else { demand }
   })
 }
 

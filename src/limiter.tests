@@ -14,7 +14,7 @@ fn Limiter.run(edit self, minutes: Int, demands: [Int]) -> List<Text> {
   for _ in 0..minutes {
     now = @now
     for event in @step(demands, demands.map(_ => 0)) {
-      verb = if event.change is :shed(_) { "shed" } else { "restore" }
+      verb = if event.change is :shed(_, _) { "shed" } else { "restore" }
       lines.push("{now}: {verb} {event.load}")
     }
   }
@@ -38,16 +38,16 @@ test "a short burst is ridden out, and a longer one isn't" {
 test "loads are shed from the lowest priority up, and only until the rest fit" {
   var limiter = Limiter.new([sheddable(3), sheddable(-1), sheddable(2)], 0.1)
   expect limiter.step([100, 100, 200], [0, 0, 0]) == [
-    Event { load: 1, change: :shed(0), draw: 400, allowed: 240 },
-    Event { load: 2, change: :shed(0), draw: 300, allowed: 240 },
+    Event { load: 1, change: :shed(0, none), draw: 400, allowed: 240 },
+    Event { load: 2, change: :shed(0, none), draw: 300, allowed: 240 },
   ]
 }
 
 test "a shed quotes the catch-up of every load that's still on" {
   var limiter = Limiter.new([sheddable(3), sheddable(-1), sheddable(2)], 0.1)
   expect limiter.step([100, 100, 200], [1, 20, 0]) == [
-    Event { load: 1, change: :shed(21), draw: 400, allowed: 240 },
-    Event { load: 2, change: :shed(1), draw: 300, allowed: 240 },
+    Event { load: 1, change: :shed(21, none), draw: 400, allowed: 240 },
+    Event { load: 2, change: :shed(1, none), draw: 300, allowed: 240 },
   ]
 }
 
@@ -177,7 +177,14 @@ test "a load is shed early rather than take the rolling demand over the limit" {
   var limiter = just_restored([sheddable(1, min_on: min_on)])
   expect limiter.run(6, [250]).is_empty()
   expect limiter.window.average() == 100
-  expect limiter.step([1], [0]) == [Event { load: 0, change: :shed(0), draw: 1, allowed: -720 }]
+  expect limiter.step([1], [0]) == [Event { load: 0, change: :shed(0, 7), draw: 1, allowed: -720 }]
+}
+
+test "a shed gives the length of its run only if that was short of the minimum" {
+  var limiter = just_restored([sheddable(1, min_on: 3)])
+  (minutes_on, short_run) = each((1, some(1)), (2, some(2)), (3, none), (4, none))
+  expect limiter.run(minutes_on - 1, [0]).is_empty()
+  expect limiter.step([5000], [0]).map(event => event.change) == [:shed(0, short_run)]
 }
 
 test "sparing a load leaves room for the critical loads' ratings, to the watt" {

@@ -11,7 +11,13 @@ import ./overruns { Overruns }
 import ./window { Window }
 
 // What has happened to one load so far. Catch-up is neither served nor deferred.
-pub data Tally { served: Int = 0, deferred: Int = 0, minutes_off: Int = 0, sheds: Int = 0 }
+pub data Tally {
+  served: Int = 0,
+  deferred: Int = 0,
+  minutes_off: Int = 0,
+  sheds: Int = 0,
+  runs_cut_short: Int = 0,
+}
 
 // The highest rolling demand so far, and the first minute that reached it.
 pub data Peak { demand: Int = 0, minute: Int = 0 }
@@ -204,6 +210,7 @@ pub fn Replay.step(edit self, demands: [Int]) -> List<Event> {
   @peak.raise(demand, minute)
   @unlimited_peak.raise(@unlimited.average(), minute)
   update_tallies(edit @tallies, @limiter.switches, demands, minute)
+  count_short_runs(edit @tallies, events)
 
   // The rest is only for the proof. The events and the tallies agree with this minute's record.
   spec off = @limiter.switches.map(switch => switch.is_off)
@@ -335,6 +342,12 @@ fn Tally.add(edit self, demand: Int, switch: limiter.Switch, minute: Int) {
     if switch.since == minute { @sheds += 1 }
   } else {
     @served += demand
+  }
+}
+
+fn count_short_runs(edit tallies: List<Tally>, events: [Event]) {
+  for event in events {
+    if event.change is :shed(_, some(_)) { tallies[event.load].runs_cut_short += 1 }
   }
 }
 

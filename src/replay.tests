@@ -76,7 +76,8 @@ test "catch-up stops at the rating, and can get a load shed a minute after its r
   var replay = building(percent: 100)
   replay.run(5, [0, 200])
   expect replay.step([0, 10]) == [Event { load: 1, change: :restore(5), draw: 10, allowed: 100 }]
-  expect replay.step([0, 10]) == [Event { load: 1, change: :shed(290), draw: 300, allowed: 100 }]
+  expect replay.step([0, 10])
+    == [Event { load: 1, change: :shed(290, none), draw: 300, allowed: 100 }]
 
   // It defers only its profile's demand, and none of the catch-up is made up.
   expect replay.backlogs[1].made_up == 0 and replay.backlogs[1].owed == 1010

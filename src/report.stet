@@ -10,10 +10,16 @@ pub fn event_line(event: Event, load: Load, minute: Int) -> Text {
   name = printed_name(load.name)
   (draw, allowed) = (kilowatts(event.draw), kilowatts(event.allowed))
   what = match event.change {
-    :shed(catch_up) => {
+    :shed(catch_up, short_run) => {
       room = if event.allowed <= 0 { "has no room left" } else { "allows {allowed}" }
       note = if catch_up > 0 { " ({kilowatts(catch_up)} is catch-up)" } else { "" }
-      "shed     {name}: drawing {draw}, but the window {room}{note}"
+      mark = if short_run is some(minutes_on) {
+        "; cut short: on {minutes_on} min (minimum {load.minutes_to_run()})"
+      } else {
+        ""
+      }
+
+      "shed     {name}: drawing {draw}, but the window {room}{note}{mark}"
     }
     :restore(minutes_off) => "restore  {name}: off {minutes_off} min (minimum {load.min_off}), "
       + "and {draw} fits in {allowed}"
@@ -39,6 +45,7 @@ pub fn demand_line(replay: Replay) -> Text {
 pub fn summary(replay: Replay) -> Text {
   "\n{peak_section(replay)}\n{overrun_section(replay)}\n{energy_section(replay)}"
     + catch_up_section(replay)
+    + short_run_section(replay)
 }
 
 fn peak_section(replay: Replay) -> Text {
@@ -108,6 +115,18 @@ fn catch_up_section(replay: Replay) -> Text {
   if rows.size == 1 { return "" }
   rows.push(["Total", ""] + totals.map(kwh => "{kwh}"))
   "\n" + unicode.format_table(rows, [:left, :right, :right, :right, :right])
+}
+
+// This begins with its own blank line too, since it's left out if no run was cut short.
+fn short_run_section(replay: Replay) -> Text {
+  var rows: List<List<Text>> = [["Load", "Runs cut short"]]
+  for i, load in replay.limiter.loads {
+    runs = replay.tallies[i].runs_cut_short
+    if runs > 0 { rows.push([printed_name(load.name), "{runs}"]) }
+  }
+
+  if rows.size == 1 { return "" }
+  "\n" + unicode.format_table(rows, [:left, :right])
 }
 
 // The time at which a minute starts.

@@ -7,17 +7,23 @@ expect clock(1439) == "day 1 23:59"
 expect clock(1440 + 65) == "day 2 01:05"
 
 test "each event gives its reason" {
-  expect event_line(Event { load: 0, change: :shed(0), draw: 120_500, allowed: 90_000 }, pump(), 61)
-    == "day 1 01:01  shed     Pump: drawing 120.500 kW, but the window allows 90.000 kW\n"
-  expect event_line(Event { load: 0, change: :shed(0), draw: 120_500, allowed: -7 }, pump(), 61)
-    == "day 1 01:01  shed     Pump: drawing 120.500 kW, but the window has no room left\n"
+  expect event_line(
+    Event { load: 0, change: :shed(0, none), draw: 120_500, allowed: 90_000 },
+    pump(),
+    61,
+  ) == "day 1 01:01  shed     Pump: drawing 120.500 kW, but the window allows 90.000 kW\n"
+  expect event_line(
+    Event { load: 0, change: :shed(0, none), draw: 120_500, allowed: -7 },
+    pump(),
+    61,
+  ) == "day 1 01:01  shed     Pump: drawing 120.500 kW, but the window has no room left\n"
   expect event_line(Event { load: 0, change: :restore(12), draw: 5, allowed: 90_000 }, pump(), 61)
     == "day 1 01:01  restore  Pump: off 12 min (minimum 10), and 0.005 kW fits in 90.000 kW\n"
 }
 
 test "a shed ends with the catch-up in its draw" {
   (allowed, room) = each((90_000, "allows 90.000 kW"), (0, "has no room left"))
-  expect event_line(Event { load: 0, change: :shed(1), draw: 120_500, allowed }, pump(), 61)
+  expect event_line(Event { load: 0, change: :shed(1, none), draw: 120_500, allowed }, pump(), 61)
     == "day 1 01:01  shed     Pump: drawing 120.500 kW, but the window {room} (0.001 kW is catch-up)\n"
 }
 
@@ -27,13 +33,13 @@ test "a spell's figures are rounded one by one, and timed at the end of its last
 }
 
 test "a name can't start a line of its own" {
-  event = Event { load: 0, change: :shed(0), draw: 2, allowed: 1 }
+  event = Event { load: 0, change: :shed(0, none), draw: 2, allowed: 1 }
   expect event_line(event, pump("Pump\nday 1\u{1b}[2J"), 0)
     .contains("Pump\u{fffd}day 1\u{fffd}[2J:")
 }
 
 test "a name's invisible direction marks aren't printed as damage" {
-  event = Event { load: 0, change: :shed(0), draw: 2, allowed: 1 }
+  event = Event { load: 0, change: :shed(0, none), draw: 2, allowed: 1 }
   expect event_line(event, pump("משאבה\u{200f} 1"), 0).contains(" משאבה 1:")
 }
 
