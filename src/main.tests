@@ -68,6 +68,16 @@ test "a bad option or file is refused before anything is printed" with scenarios
   })
 }
 
+test "a row that's pasted twice is refused, even if its name only looks the same" with scenarios {
+  (first, second) = each(("Pump", "Pump\u{200b}"), ("Pump 1", "pump\u{a0}1"))
+  file = "name,rating_kw,priority,min_off_minutes,critical\n{first},10,1,5,no\n{second},10,1,5,no\n"
+  with_tool(() => {
+    scenarios.write_file("twice.csv", file)
+    expect run_command("twice.csv --limit 100")
+      == refusal("twice.csv: name: an earlier load has the same name, on line 3")
+  })
+}
+
 const printable: List<Text> = [" ", "é", "א"]
 
 // What might be in a name, most of which a report can't print as it is.
