@@ -71,10 +71,21 @@ test "a column that's used can't be given twice" {
     == "two columns have the same name, on line 1"
 }
 
-// Spaces, hyphens, an underscore and invisible characters.
-const fillers: List<Text> = [" ", "\t", "\n", "\u{a0}", "\u{2009}", "\u{202f}", "\u{3000}"]
-  + ["-", "\u{2010}", "\u{2011}", "\u{fe63}", "\u{ff0d}", "_"]
-  + ["\u{ad}", "\u{200b}", "\u{200f}", "\u{202e}", "\u{2060}", "\u{fe0f}", "\u{feff}", "\u{e0001}"]
+const spaces: List<Text> = [" ", "\t", "\n", "\u{a0}", "\u{2009}", "\u{202f}", "\u{3000}"]
+const joiners: List<Text> = ["-", "\u{2010}", "\u{2011}", "\u{fe63}", "\u{ff0d}", "_"]
+
+const invisibles: List<Text> = [
+  "\u{ad}",
+  "\u{200b}",
+  "\u{200f}",
+  "\u{202e}",
+  "\u{2060}",
+  "\u{fe0f}",
+  "\u{feff}",
+  "\u{e0001}",
+]
+
+const fillers: List<Text> = spaces + joiners + invisibles
 
 // How a letter is typed: in which case, and which of the fillers come before it.
 data Stroke { is_capital: Bool, fillers: List<u8> }
@@ -144,6 +155,52 @@ test "a bad cell is refused with its column and line" {
     ("b,1,1,1", "a row has a different number of cells than the header"),
   )
   expect complaint("{header}a,1,1,1,no\n{row}\n") == "{message}, on line 3"
+}
+
+fn two_loads(first: Str, second: Str) -> Text {
+  "{header}\"{first}\",1,1,1,no\n\"{second}\",1,1,1,no\n"
+}
+
+fn are_one_name(first: Str, second: Str) -> Bool {
+  complaint(two_loads(first, second)).starts_with("name: an earlier load has the same name")
+}
+
+// Which kind of space a name is typed with, and which invisible characters go between its others.
+data Disguise { space: u8, hidden: [List<u8>; 3] }
+
+fn disguised(name: Str, disguise: Disguise) -> Text {
+  var typed = ""
+  for i, c in name.char_list() {
+    typed.add(if c == ' ' { spaces[Int(disguise.space) % spaces.size] } else { "{c}" })
+    for choice in disguise.hidden[i % 3] { typed.add(invisibles[Int(choice) % invisibles.size]) }
+  }
+
+  typed
+}
+
+test "names that look the same are a repeat" (first: Disguise, second: Disguise) {
+  (a, b) = each(("Pump 1", "Pump 1"), ("Pump", " PUMP "), ("Caf\u{e9} 2", "Cafe\u{301} 2"))
+  expect are_one_name(disguised(a, first), disguised(b, second))
+}
+
+test "names that look different are both kept as typed" (first: Disguise, second: Disguise) {
+  (a, b) = each(
+    ("Pump 1", "Pump1"),
+    ("Pump 1", "Pump  1"),
+    ("Pump 1", "Pump-1"),
+    ("Caf\u{e9}", "Cafe"),
+    ("IŞIK", "Işık"),
+  )
+
+  // A direction override is printed as U+FFFD, so it could pass for a tab. The next test has that.
+  names: List<Text> =
+    [disguised(a, first), disguised(b, second)].map(name => name.replace("\u{202e}", ""))
+  expect parse(two_loads(names[0], names[1])).map(load => load.name) == names
+}
+
+test "names that would look the same once they're printed are a repeat" {
+  odd = each("\t", "\n", "\u{202e}", "\u{fffd}")
+  expect are_one_name("Pump{odd}1", "Pump\u{1b}\u{200b}1")
 }
 
 const catch_up_header = "Catch_Up_Percent, catch_up_minutes,{header}"
