@@ -81,4 +81,6 @@
   an optional one is quoted as typed, made safe to print as a name is, with the three optional ones.
 - Each interval over the limit takes memory until the summary is printed.
 - A name is printed without its direction marks, and with U+FFFD for each control character. Two
-  loads can't have names that would be printed the same, or that differ only in case.
+  loads can't have names that look the same, either as typed or as printed. That comparison ignores
+  case, invisible characters and spaces at either end, and counts each other space of any kind, even
+  a tab or a line break, as one plain space. Turkish `IŞIK` and `Işık` are two names.

@@ -11,7 +11,7 @@ The last three may be left out.
 
 | Column | Meaning |
 |-|-|
-| `name` | Each load needs its own. |
+| `name` | Each load needs its own. Case, invisible characters and the kind of space don't tell two apart. |
 | `rating_kw` | The most that it draws, with up to three decimal places. |
 | `priority` | A whole number. **The lowest is shed first.** |
 | `min_off_minutes` | How long it has to stay off once it's shed. |

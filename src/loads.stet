@@ -70,7 +70,7 @@ pub fn parse(text: Str) -> List<Load> {
   numbered = number_extra_columns(text)
   var reader = csv.named_reader(numbered, ',')
   reader.rename_columns(column_name)
-  var loads = List<Load>(), names = Set<Text>()
+  var loads = List<Load>(), typed_names = Set<Text>(), printed_names = Set<Text>()
   options = csv.RecordOptions {
     allow_missing: ["catch_up_percent", "catch_up_minutes", "min_on_minutes"],
     trim_cells: true,
@@ -78,13 +78,29 @@ pub fn parse(text: Str) -> List<Load> {
 
   while reader.next() {
     load = reader.decode<Load>(options)
-    key = unicode.name_key(printed_name(load.name))
-    if not names.add(key) { fail Problem.repeated_name(reader.line) }
+
+    // Neither comparison covers the other. A tab looks like a space in the file, but is printed as
+    // any other control character is.
+    is_new =
+      typed_names.add(name_key(load.name)) and printed_names.add(name_key(printed_name(load.name)))
+    if not is_new { fail Problem.repeated_name(reader.line) }
     loads.push(load)
   }
 
   if loads.is_empty() { fail Problem.no_loads }
   loads
+}
+
+// A name without its case or invisible characters, and with every kind of space as a plain one.
+fn name_key(name: Str) -> Text {
+  var visible = ""
+  for c in name.chars {
+    if not unicode.is_default_ignorable(c) {
+      visible.push_char(if c.is_space() { ' ' } else { c })
+    }
+  }
+
+  unicode.name_key(visible)
 }
 
 // The column that a heading stands for, unless it's an extra one.

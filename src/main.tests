@@ -98,16 +98,19 @@ const oddities: List<Text> = printable + [
 
 test "each load has one name of its own, in both the timeline and the summary" with scenarios {
   (first, second) = (oddities[each(0..oddities.size)], oddities[each(0..oddities.size)])
+  are_spaces = [first, second].all(odd => odd is " " | "\t" | "\n" | "\u{85}" | "\u{2028}")
   file = "name,rating_kw,priority,min_off_minutes,critical\n"
     + "\"<{first}>\",100,1,0,no\n\"<{second}>\",100,2,0,no\n"
   with_tool(() => {
     scenarios.write_file("odd.csv", file)
     result = run_command("odd.csv --limit 1 --hours 1")
     if result.stderr.contains("an earlier load has the same name") {
-      // Two names that can be told apart in print are never refused.
-      expect first == second or not (printable.has(first) or printable.has(second))
+      // Two names that can be told apart both in the file and in print are never refused.
+      expect first == second or are_spaces or not (printable.has(first) or printable.has(second))
       return
     }
+
+    expect not are_spaces
 
     // Each load is shed once, and then has a row.
     names = result.stdout.split('<').list()[1..].map(rest => rest.cut('>').0)
