@@ -199,6 +199,9 @@ and `Backlog`.
   late, and only what's owed beyond that expires. It keeps a record of at most that many minutes,
   and of none if its energy can wait forever.
 - A shed gives the catch-up of all the loads that are still on.
+- A shed is marked as cut short exactly when its load was restored less than its minimum on time
+  ago, and then gives the minutes since that restore. Each load's count of runs cut short is that of
+  its marked sheds.
 
 **Proved of each minute's decision,** in [src/limiter.stet](src/limiter.stet). These rules go by
 what the limiter is told that each load asks for. That it's told the profile's demand plus the
@@ -231,7 +234,7 @@ put into words.
 - Arithmetic overflow, and indexes.
 
 **Only tested:**
-- Reading the options and the file.
+- Reading the options and the file, including which headings match and which names are repeats.
 - That a replay finishes. The proofs say what it gives when it does.
 - The profiles: that they're smooth, ask for at least 20% of the rating, and depend only on the
   seed and the load.
@@ -241,5 +244,7 @@ put into words.
 - That catch-up makes up the oldest energy first.
 - That the report is the same without the catch-up columns, if no sheddable load's percent is above 0,
   and without `min_on_minutes`, if no sheddable load's is above 0.
-- The printed report, including that each event is printed, and the rounding to kWh. On generated
-  buildings, the rules are checked again from its text, and every figure in it is worked out again.
+- That marking a run as cut short changes no decision or figure. The plain model has no marks.
+- The printed report, including that each event is printed with its mark, and the rounding to kWh.
+  On generated buildings, the rules are checked again from its text, and every figure in it is
+  worked out again.

@@ -18,6 +18,10 @@ pub spec fn Minute.sheds(self, load: Int) -> Int {
   @events.count(event => event.load == load and event.change is :shed(_, _))
 }
 
+pub spec fn Minute.marked_sheds(self, load: Int) -> Int {
+  @events.count(event => event.load == load and event.change is :shed(_, some(_)))
+}
+
 pub spec fn Minute.restores(self, load: Int) -> Int {
   @events.count(event => event.load == load and event.change is :restore(_))
 }
@@ -62,6 +66,20 @@ pub spec fn has_been_off_since(history: [Minute], start: Int, load: Int) -> Bool
   start < history.size
     and not was_off(history, start - 1, load)
     and every at in start..history.size { was_off(history, at, load) }
+}
+
+// Whether a load was restored in minute `start`, and has stayed on.
+pub spec fn has_been_on_since(history: [Minute], start: Int, load: Int) -> Bool {
+  start < history.size
+    and was_off(history, start - 1, load)
+    and every at in start..history.size { not was_off(history, at, load) }
+}
+
+// Whether a load has been on for the last `minutes`, or else since the replay began.
+pub spec fn has_been_on_for(history: [Minute], minutes: Int, load: Int) -> Bool {
+  every at in 0..history.size {
+    if at >= history.size - minutes { not was_off(history, at, load) }
+  }
 }
 
 // What the building drew in each minute.

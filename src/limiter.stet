@@ -115,6 +115,9 @@ pub fn Limiter.step(edit self, demands: [Int], catch_ups: [Int]) -> List<Event> 
     }
   }
 
+  // Just those sheds are marked as cutting a run short, and each gives its run's length.
+  claim every event in result { (old self).is_marked_truly(event) }
+
   // The draw is only left over the allowance to spare a load. Any other that's still on is waiting
   // for one of lower priority.
   claim if served(@switches, demands) > (old @window).allowance(@limit, @reserve) {
@@ -268,6 +271,7 @@ fn Limiter.shed_down_to(edit self, allowed: Int, demands: [Int], catch_ups: [Int
     (old self).has_had_time(event.load) or not @is_safe(event.draw)
   }
 
+  claim every event in result { (old self).is_marked_truly(event) }
   claim every i, switch in @switches {
     switch == (old @switches)[i]
       or (not (old @switches)[i].is_off and switch == Switch { is_off: true, since: @now })
@@ -471,6 +475,16 @@ pub spec fn Limiter.is_next_in_line(self, load: Int) -> Bool {
 // Whether a load that's on has been so since the replay began, or for its minimum on time.
 pub spec fn Limiter.has_had_time(self, load: Int) -> Bool {
   @switches[load].since < 0 or @now >= @switches[load].since + (@loads[load].min_on else 0)
+}
+
+// Whether a shed gives the minutes since its load's restore, just if the load hasn't had its time.
+pub spec fn Limiter.is_marked_truly(self, event: Event) -> Bool {
+  match event.change {
+    :shed(_, none) => @has_had_time(event.load)
+    :shed(_, some(minutes_on)) =>
+      not @has_had_time(event.load) and minutes_on == @now - @switches[event.load].since
+    :restore(_) => true
+  }
 }
 
 // Whether, of two running loads of equal priority, `first` may be shed while `second` stays on.

@@ -2,8 +2,8 @@
 // watts, and all energy in watt-minutes.
 import ./backlog { Backlog }
 import ./history {
-  Minute, draws, ends_with_window, has_been_off_since, none_catch_up, rolling, unlimited_draws,
-  was_off,
+  Minute, draws, ends_with_window, has_been_off_since, has_been_on_for, has_been_on_since,
+  none_catch_up, rolling, unlimited_draws, was_off,
 }
 import ./limiter { Event, Limiter }
 import ./loads { Kilowatts, Load, are_within_ratings }
@@ -45,6 +45,17 @@ pub type Replay {
   claim every switch in @limiter.switches { switch.since < @history.size }
   claim every i, switch in @limiter.switches {
     if switch.is_off { has_been_off_since(@history, switch.since, i) }
+  }
+
+  // So has one that's on, unless it has never been off.
+  claim every i, switch in @limiter.switches {
+    if not switch.is_off {
+      if switch.since < 0 {
+        has_been_on_for(@history, @history.size, i)
+      } else {
+        has_been_on_since(@history, switch.since, i)
+      }
+    }
   }
 
   // Every shed and restore is reported once, and none that didn't happen.
@@ -110,6 +121,11 @@ pub type Replay {
   claim every i, tally in @tallies {
     tally.sheds == @history.sum(minute => minute.sheds(i))
       and tally.minutes_off == @history.count(minute => minute.is_off(i))
+  }
+
+  // Its count of runs cut short is that of its marked sheds.
+  claim every i, tally in @tallies {
+    tally.runs_cut_short == @history.sum(minute => minute.marked_sheds(i))
   }
 
   // What a load's profile asks for is deferred if the load is off, and otherwise served.
@@ -198,6 +214,21 @@ pub fn Replay.step(edit self, demands: [Int]) -> List<Event> {
     }
   }
 
+  // A shed is marked just if its load hadn't had its minimum on time, and then says how long the
+  // load had been on since its last restore.
+  claim every event in result {
+    if event.change is :shed(_, short_run) {
+      (short_run is none)
+        == has_been_on_for(old @history, @limiter.loads[event.load].min_on else 0, event.load)
+    }
+  }
+
+  claim every event in result {
+    if event.change is :shed(_, some(minutes_on)) {
+      has_been_on_since(old @history, old @history.size - minutes_on, event.load)
+    }
+  }
+
   minute = @limiter.now
   catch_ups = @catch_ups(demands)
   asked = List.filled_by(demands.size, i => demands[i] + catch_ups[i])
@@ -217,6 +248,13 @@ pub fn Replay.step(edit self, demands: [Int]) -> List<Event> {
   spec latest = Minute { demands, catch_ups, off, events }
   prove every i, before in old @limiter.switches { latest.reports(i, before.is_off) } by {
     events_match(latest, old @limiter.switches, @limiter.switches, i)
+  }
+
+  // A load that's shed was on, so its switch had the minute of its last restore.
+  prove every event in events {
+    if event.change is :shed(_, _) { not (old @limiter.switches)[event.load].is_off }
+  } by {
+    shed_was_on(events, old @limiter.switches, @limiter.switches, event)
   }
 
   prove every i, tally in @tallies {
@@ -318,6 +356,7 @@ fn update_tallies(
 ) {
   require tallies.size == switches.size == demands.size
   claim tallies.size == old tallies.size
+  claim every i, before in old tallies { tallies[i].runs_cut_short == before.runs_cut_short }
   claim every i, before in old tallies {
     if switches[i].is_off {
       tallies[i].served == before.served
@@ -346,6 +385,14 @@ fn Tally.add(edit self, demand: Int, switch: limiter.Switch, minute: Int) {
 }
 
 fn count_short_runs(edit tallies: List<Tally>, events: [Event]) {
+  claim tallies.size == old tallies.size
+  claim every i, before in old tallies {
+    tallies[i] == Tally { ..before, runs_cut_short: tallies[i].runs_cut_short }
+      and tallies[i].runs_cut_short
+        == before.runs_cut_short
+          + events.count(event => event.load == i and event.change is :shed(_, some(_)))
+  }
+
   for event in events {
     if event.change is :shed(_, some(_)) { tallies[event.load].runs_cut_short += 1 }
   }
@@ -363,6 +410,16 @@ proof fn events_match(minute: Minute, before: [limiter.Switch], after: [limiter.
   require limiter.reports(minute.events, before, after), 0 <= i < after.size
   require minute.is_off(i) == after[i].is_off
   claim minute.reports(i, before[i].is_off)
+}
+
+proof fn shed_was_on(
+  events: [Event],
+  before: [limiter.Switch],
+  after: [limiter.Switch],
+  event: Event,
+) {
+  require limiter.reports(events, before, after), events.has(event)
+  claim if event.change is :shed(_, _) { not before[event.load].is_off }
 }
 
 // A new minute moves the window on, and leaves the earlier readings as they were.
