@@ -1,14 +1,7 @@
 # Notes
 
 ## Open questions about the spec
-- **Should a minimum on time outrank the limit?** Sparing a load whatever it draws would break rules
-  4 and 5, which the ticket doesn't name, so they win. A spared load may use up the reserve, except
-  what the critical loads could need, and is shed early rather than go further. The limiter can't see
-  ahead, so it goes by their ratings, even if they turn out to draw less, or have passed the limit
-  before. If those come to 90% of the limit, sparing only chooses among loads of equal priority.
-- **Should a more important load be shed in a spared one's place?** The ticket says to shed from the
-  others, but that would break rule 2. So the more important load stays on too, and the two use up
-  the reserve together, which can bring the spared one's early shed sooner.
+None.
 
 ## What must always hold
 1. A load that's shed stays off for at least its minimum off time.
@@ -30,8 +23,10 @@
 13. A minimum on time never keeps a load off or brings one back early: it has no part in a restore.
 14. If no sheddable load has a `min_on_minutes` above 0, the report is just what it would be without
     that column.
-15. A load is shed before it has had its minimum on time only where rule 4 or 5 could otherwise be
-    broken, and once every other load that rule 2 lets the limiter shed is off.
+15. The limiter always keeps room for the critical loads' ratings, up to the limit, as far as shedding
+    can: even if they draw less, or have passed the limit before. A load is shed before it has had its
+    minimum on time only where its draw would take that room or put the rolling demand over the limit,
+    and once every other load that rule 2 lets the limiter shed is off.
 16. A shed is marked as cut short exactly when its load hadn't had its minimum on time, and the table
     counts exactly those sheds.
 17. Marking changes no decision or figure.
@@ -52,6 +47,8 @@
   hasn't.
 - A minimum on time counts from each restore: with 8, a load restored at 00:25 can be shed in the
   minute that starts at 00:33. One that has been on since the replay began has had its time.
+- The limit outranks a minimum on time, and no more important load is shed in a spared one's place.
+  The two use up the reserve together, which can bring the spared one's early shed sooner.
 - A minute in which the running loads ask for more than the allowance has no restores, even if
   sparing leaves it with no sheds.
 - A shed that cuts a run short quotes the usual allowance. After it, loads that have had their time

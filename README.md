@@ -143,8 +143,9 @@ catch-up, and may use up the reserve. Sparing prints nothing, and such a minute 
 - While a load is spared, no load of higher priority is shed either.
 - A load is shed before it has had its time if the draw would otherwise take the rolling demand over
   the limit, or leave the next fourteen minutes less than the critical loads' ratings (up to the
-  whole limit). If those ratings come to 90% of the limit, there's no reserve left to use, and
-  sparing only chooses among loads of equal priority.
+  whole limit). That room is always kept, even if they draw less, or have passed the limit before.
+  If those ratings come to 90% of the limit, there's no reserve left to use, and sparing only
+  chooses among loads of equal priority.
 
 Such a shed ends with the minutes since its load's last restore:
 
@@ -208,6 +209,8 @@ what the limiter is told that each load asks for. That it's told the profile's d
 catch-up is only tested.
 - The reserve and the allowance are worked out as described above. The reserve isn't always kept,
   since a spared load may use it up.
+- Unless every sheddable load is off, the window is left with room for the critical loads' ratings,
+  up to the limit, whatever they have drawn before.
 - A load is shed only if the draw is over the allowance with it on, and restored only if the draw
   then fits under both the allowance and the limit. The event gives that draw, and the figure
   that it was held against.

@@ -110,3 +110,20 @@ test "the depot's chiller has most of its runs cut short, or all of them" with s
   expect report.count("; cut short: on ") == runs
   expect report.ends_with("\n\nLoad     Runs cut short\nChiller             {runs}\n")
 }
+
+test "room is kept for the critical loads, even once they've passed the limit" with scenarios {
+  file = """
+    {header},catch_up_percent,min_on_minutes
+    Lights,100,9,0,yes,,
+    Chiller,60,2,10,no,100,10
+
+    """
+
+  report = replay(file, "--limit 70 --hours 19 --every 1").stdout
+  expect report.contains("  day 1 11:03 to day 1 15:56 (293 min), up to 79.982 kW\n")
+  expect report.contains(
+    "day 1 18:08  demand   41.867 kW (71.661 kW without the limiter)\n"
+      + "day 1 18:08  shed     Chiller: drawing 97.842 kW, but the window allows 70.000 kW "
+      + "(28.075 kW is catch-up); cut short: on 1 min (minimum 10)\n"
+  )
+}

@@ -79,6 +79,9 @@ pub fn Limiter.step(edit self, demands: [Int], catch_ups: [Int]) -> List<Event> 
     @has_room() and @window.draws.sum() <= 15 * @limit
   }
 
+  // Whatever they have drawn, no sheddable load is left on unless there's room for their ratings.
+  claim @has_room() or @is_all_shed()
+
   // Only sparing a load can use up the reserve that they leave.
   claim if (old self).has_whole_reserve()
       and is_manageable(@loads, demands, @limit)
