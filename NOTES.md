@@ -41,10 +41,9 @@ None.
 - No load is restored while a more important one is off, even if it would fit.
 - The reserve can shed on a day that would have stayed just within the limit. And if the critical
   loads pass the limit for a few minutes, it can go over where shedding earlier wouldn't have.
-- Loads of equal priority take turns: the one that has been on longest is shed first, and of those
-  that have rested and fit, the one that has been off longest is restored first. After that, the
-  file's order decides. But those that have had their minimum on time are all shed before any that
-  hasn't.
+- Among loads of equal priority, the one that has been on longest is shed first, and of those that
+  have rested and fit, the one that has been off longest is restored first. After that, the file's
+  order decides. But those that have had their minimum on time are all shed before any that hasn't.
 - A minimum on time counts from each restore: with 8, a load restored at 00:25 can be shed in the
   minute that starts at 00:33. One that has been on since the replay began has had its time.
 - The limit outranks a minimum on time, and no more important load is shed in a spared one's place.

@@ -77,6 +77,11 @@ If the running loads ask for more than that, it sheds them from the lowest prior
 rest fit, or the next can be [spared](#minimum-on-time). Otherwise it restores loads from the highest
 priority down, once each has had its minimum off time and fits under both the allowance and the limit.
 
+**No room is held for a load that's waiting, so a large one may never come back.** Smaller loads of
+the same priority take the room as it comes free. At 100 kW for 720 hours, a 100 kW charger among
+eight equals of 22 kW is off for 43,199 of the 43,200 minutes. A higher priority helps it, since the
+others are then shed first, and aren't restored while it's off.
+
 Deferred energy is what a load's profile asked for while the load was off. It isn't made up later,
 unless the load has a `catch_up_percent`.
 
@@ -222,9 +227,10 @@ catch-up is only tested.
   otherwise take the rolling demand over the limit, either at once or if the critical loads drew
   their full ratings (up to the limit) for the next fourteen minutes. That draw includes the more
   important loads, which can't be shed first. So a run can be cut short well under the limit.
-- Loads of equal priority take turns. Those that have had their minimum on time are shed before
-  those that haven't, and in each group, the one that has been on longest goes first. Of those that
-  have had their minimum off time and would fit, the one that has been off longest is restored first.
+- Among loads of equal priority, those that have had their minimum on time are shed before those
+  that haven't, and in each group, the one that has been on longest goes first. Of those that have
+  had their minimum off time and would fit, the one that has been off longest is restored first. One
+  that doesn't fit is passed over, however long it has waited.
 
 **Proved of the command's loop,** `print_replay` in [src/main.stet](src/main.stet): it replays the
 loads and the limit that it's given, one minute after another, each with that minute's demands, and

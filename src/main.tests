@@ -46,6 +46,17 @@ test "the second example's vans get charged" with scenarios {
   })
 }
 
+test "a large load can wait forever among small equals, but not above them" with scenarios {
+  (priority, figures) = each((1, "1      1        43199"), (2, "2      0            0"))
+  var file = "name,rating_kw,priority,min_off_minutes,critical\nBus charger,100,{priority},15,no\n"
+  for i in 1..=8 { file.add("Charger {i},22,1,15,no\n") }
+  with_tool(() => {
+    scenarios.write_file("buses.csv", file)
+    expect run_command("buses.csv --limit 100 --hours 720 --every 43200").stdout
+      .contains("\nBus charger         {figures}  ")
+  })
+}
+
 test "the seed decides the replay" with scenarios {
   with_tool(() => {
     first = run_command("office.csv --limit 400 --hours 2 --seed 7")
