@@ -11,7 +11,11 @@ expect_limit_holds() {
   "$PROGRAM" loads.csv "$@" > out
   grep -q '  restore  ' out || { echo "$*: nothing was restored"; exit 1; }
   grep -q 'never went over the limit' out || { echo "$*: the limit didn't hold"; exit 1; }
-  tail -n 1 out | grep -q '^Total' || { echo "$*: the report is incomplete"; exit 1; }
+
+  # The report ends with the table of runs cut short, which adds up to the marks.
+  marked=$(grep -c '; cut short: on ' out) || { echo "$*: no run was cut short"; exit 1; }
+  counted=$(awk 'is_table { sum += $NF } /Runs cut short$/ { is_table = 1 } END { print sum }' out)
+  [ "$marked" = "$counted" ] || { echo "$*: $marked marked, but '$counted' counted"; exit 1; }
 }
 
 awk -v header="$header" 'BEGIN {
