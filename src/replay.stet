@@ -47,7 +47,7 @@ pub type Replay {
     if switch.is_off { has_been_off_since(@history, switch.since, i) }
   }
 
-  // So has one that's on, unless it has never been off.
+  // A load that's on was restored in the minute on its switch, unless it has never been off.
   claim every i, switch in @limiter.switches {
     if not switch.is_off {
       if switch.since < 0 {
