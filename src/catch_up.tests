@@ -250,3 +250,45 @@ test "a bad catch-up cell is refused before anything is printed" with scenarios 
   expect replay(header + rest, "--limit 100")
     == CommandResult { exit_code: 2, stderr: "demand-limiter: loads.csv: {message}, on line 2\n" }
 }
+
+test "a load can settle while it's off, when all that it owes has expired" with scenarios {
+  file = """
+    {header},catch_up_minutes
+    Lights,50.000,9,0,yes,,
+    Relay,0.003,1,5,no,50,7
+    Valve,0.003,1,5,no,50,7
+
+    """
+
+  stdout = """
+    day 1 00:00  shed     Relay: drawing 26.864 kW, but the window allows 20.000 kW
+    day 1 00:00  shed     Valve: drawing 26.862 kW, but the window allows 20.000 kW
+    day 1 00:34  settled  Valve: behind 34 min, made up 0.000 kWh, expired 0.000 kWh
+    day 1 00:54  settled  Valve: behind 17 min, made up 0.000 kWh, expired 0.000 kWh
+    day 1 01:00  demand   29.929 kW (29.932 kW without the limiter)  OVER THE LIMIT
+    day 1 01:29  settled  Relay: behind 89 min, made up 0.000 kWh, expired 0.001 kWh
+    day 1 02:00  demand   24.455 kW (24.458 kW without the limiter)  OVER THE LIMIT
+
+    Limit                     20.000 kW
+    Peak without the limiter  30.453 kW  at day 1 01:09
+    Peak with the limiter     30.449 kW  at day 1 01:09
+    Peak avoided               0.004 kW
+
+    Over the limit, with every sheddable load off:
+      day 1 00:11 to day 1 02:00 (109 min), up to 30.449 kW
+
+    Load    Priority  Sheds  Minutes off  Served kWh  Deferred kWh
+    Lights  critical      0            0      55.867         0.000
+    Relay          1      1          120       0.000         0.003
+    Valve          1      1          120       0.000         0.004
+    Total                                     55.867         0.007
+
+    Load   Longest behind  Made up kWh  Expired kWh  Still owed kWh
+    Relay              89        0.000        0.001           0.000
+    Valve              62        0.000        0.002           0.000
+    Total                        0.000        0.003           0.000
+
+    """
+
+  expect replay(file, "--limit 20 --hours 2 --seed 7 --every 60") == CommandResult { stdout }
+}

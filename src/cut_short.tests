@@ -127,3 +127,41 @@ test "room is kept for the critical loads, even once they've passed the limit" w
       + "(28.075 kW is catch-up); cut short: on 1 min (minimum 10)\n"
   )
 }
+
+test "a run can be cut short with no room left in the window" with scenarios {
+  file = """
+    {header},catch_up_percent,catch_up_minutes,min_on_minutes
+    Lights,10.000,9,0,yes,,,
+    Chiller,80.000,1,10,no,100,,30
+
+    """
+
+  stdout = """
+    day 1 00:05  shed     Chiller: drawing 58.904 kW, but the window allows 44.819 kW
+    day 1 00:42  restore  Chiller: off 37 min (minimum 10), and 48.991 kW fits in 49.000 kW
+    day 1 00:50  shed     Chiller: drawing 85.944 kW, but the window has no room left (37.374 kW is catch-up); cut short: on 8 min (minimum 30)
+    day 1 01:00  demand   32.653 kW (48.108 kW without the limiter)
+
+    Limit                     49.000 kW
+    Peak without the limiter  58.643 kW  at day 1 00:15
+    Peak with the limiter     46.143 kW  at day 1 00:57
+    Peak avoided              12.500 kW
+
+    The rolling demand never went over the limit.
+
+    Load     Priority  Sheds  Minutes off  Served kWh  Deferred kWh
+    Lights   critical      0            0       5.650         0.000
+    Chiller         1      2           47      10.168        37.229
+    Total                                      15.818        37.229
+
+    Load     Longest behind  Made up kWh  Expired kWh  Still owed kWh
+    Chiller              55        4.325        0.000          32.904
+    Total                          4.325        0.000          32.904
+
+    Load     Runs cut short
+    Chiller               1
+
+    """
+
+  expect replay(file, "--limit 49 --hours 1 --seed 7 --every 60") == CommandResult { stdout }
+}

@@ -65,3 +65,42 @@ test "two spellings of one heading are a repeat" with scenarios {
   file = "{header},min_on_minutes,min on minutes\nChiller,90,2,20,no,10,5\n"
   expect replay(file, "--limit 100") == refusal("two columns have the same name, on line 1")
 }
+
+test "a spreadsheet's export is replayed, with its names made safe to print" with scenarios {
+  file = "\u{feff}Critical,Notes,Name,Priority,Notes,Rating kW,Min off minutes\r\n"
+    + "Yes,roof,\"Lifts, east\",9,,50,0\r\n"
+    + "No,,\"Pump\u{200f}\tB\",1,new,30.5,10\r\n"
+
+  stdout = """
+    day 1 00:51  shed     Pump\u{fffd}B: drawing 57.531 kW, but the window allows 56.370 kW
+    day 1 01:00  demand   45.610 kW (57.243 kW without the limiter)
+
+    Limit                     57.000 kW
+    Peak without the limiter  57.336 kW  at day 1 00:57
+    Peak with the limiter     56.975 kW  at day 1 00:51
+    Peak avoided               0.361 kW
+
+    The rolling demand never went over the limit.
+
+    Load         Priority  Sheds  Minutes off  Served kWh  Deferred kWh
+    Lifts, east  critical      0            0      36.798         0.000
+    Pump\u{fffd}B              1      1            9      16.036         2.908
+    Total                                          52.834         2.908
+
+    """
+
+  expect replay(file, "--limit 57 --hours 1 --seed 3 --every 60") == CommandResult { stdout }
+}
+
+test "a missing column is named, with the headings that went unused" with scenarios {
+  heading = each("Rating (kW)", " RATING (KW)")
+  file = "name,{heading},priority,min_off_minutes,critical\nPump,10,1,5,no\n"
+  expect replay(file, "--limit 100") == refusal(
+    "rating_kw: there's no column with this name (no field matches 'rating (kw) (column 2)'), "
+      + "on line 2"
+  )
+}
+
+test "a file with only headings is refused" with scenarios {
+  expect replay("{header}\n", "--limit 100") == refusal("there are no loads")
+}

@@ -272,3 +272,15 @@ test "a load is never assumed to be sheddable" {
 
 expect complaint("") == "there are no loads"
 expect complaint(header) == "there are no loads"
+
+test "a line break in a heading counts toward a complaint's line" {
+  text = "name,\"rating\nkw\",priority,min_off_minutes,critical,\"\nNotes\"\na,1,high,1,no,\n"
+  expect complaint(text) == "priority: must be a whole number, on line 4"
+}
+
+test "of several faults, a near miss comes first, then a quote, a repeated heading and a cell" {
+  rows = "1,1,a,1,high,1,no\n"
+  expect complaint("name,min_on,{header}{rows}\"").starts_with("the heading \"min_on\"")
+  expect complaint("name,notes,{header}{rows}\"") == "a quote isn't closed, on line 3"
+  expect complaint("name,notes,{header}{rows}") == "two columns have the same name, on line 1"
+}
