@@ -46,7 +46,7 @@ pub type Limiter {
 pub fn Limiter.new(take loads: List<Load>, limit: Kilowatts) -> Limiter {
   claim result.loads == old loads and result.limit == limit.units and result.now == 0
   claim every switch in result.switches { not switch.is_off and switch.since < 0 }
-  claim result.has_room() and result.has_whole_reserve()
+  claim result.has_critical_reserve() and result.has_whole_reserve()
 
   critical = loads.sum(load => if load.is_critical { load.rating.units } else { 0 })
   critical_reserve = min(critical, limit.units)
@@ -75,12 +75,12 @@ pub fn Limiter.step(edit self, demands: [Int], catch_ups: [Int]) -> List<Event> 
   claim if @window.draws.sum() > 15 * @limit { @is_all_shed() }
 
   // As long as the critical loads alone have stayed within the limit, so has the rolling demand.
-  claim if (old self).has_room() and is_manageable(@loads, demands, @limit) {
-    @has_room() and @window.draws.sum() <= 15 * @limit
+  claim if (old self).has_critical_reserve() and is_manageable(@loads, demands, @limit) {
+    @has_critical_reserve() and @window.draws.sum() <= 15 * @limit
   }
 
   // Whatever they have drawn, no sheddable load is left on unless there's room for their ratings.
-  claim @has_room() or @is_all_shed()
+  claim @has_critical_reserve() or @is_all_shed()
 
   // Only sparing a load can use up the reserve that they leave.
   claim if (old self).has_whole_reserve()
@@ -232,7 +232,7 @@ pub fn Limiter.step(edit self, demands: [Int], catch_ups: [Int]) -> List<Event> 
   }
 
   prove if draw <= allowance or (old self).is_safe(draw) {
-    @has_room() and @window.draws.sum() <= 15 * @limit
+    @has_critical_reserve() and @window.draws.sum() <= 15 * @limit
   } by {
     // This is why the limit goes on holding: each minute leaves room for the next.
     window.keeps_room(earlier, @window, draw, @limit, @critical_reserve)
@@ -508,7 +508,9 @@ pub spec fn Limiter.is_safe(self, draw: Int) -> Bool {
 }
 
 // Whether the window has room for the critical loads' ratings, up to the limit.
-pub spec fn Limiter.has_room(self) -> Bool { @window.has_room(@limit, @critical_reserve) }
+pub spec fn Limiter.has_critical_reserve(self) -> Bool {
+  @window.has_room(@limit, @critical_reserve)
+}
 
 pub spec fn Limiter.has_whole_reserve(self) -> Bool { @window.has_room(@limit, @reserve) }
 

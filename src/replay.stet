@@ -112,7 +112,7 @@ pub type Replay {
 
   // If the critical loads alone never draw more than the limit, the rolling demand never goes over.
   claim if every minute in @history { minute.critical_demand(@limiter.loads) <= @limiter.limit } {
-    @limiter.has_room()
+    @limiter.has_critical_reserve()
       and (every at in 0..@history.size { rolling(draws(@history), at) <= @limiter.limit })
       and @overruns.intervals.is_empty()
   }

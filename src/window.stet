@@ -32,8 +32,8 @@ pub fn Window.average(self) -> Int {
 pub fn Window.allowance(self, limit: Int, reserve: Int) -> Int {
   claim if @has_room(limit, reserve) { result >= reserve }
 
-  // One watt more would take some coming window over the limit. This doesn't go through `spare`,
-  // so that a slip there can't make the limiter too strict unnoticed.
+  // One watt more would take some coming window over the limit. This doesn't go through
+  // `headroom`, so that a slip there can't make the limiter too strict unnoticed.
   claim any ahead in 0..span {
     @draws[ahead + 1..].sum() + (result + 1) + ahead * reserve > 15 * limit
   }
@@ -43,14 +43,14 @@ pub fn Window.allowance(self, limit: Int, reserve: Int) -> Int {
     @draws[ahead + 1..].sum() + result + ahead * reserve <= 15 * limit
   }
 
-  var least = @spare(0, limit, reserve)
-  for ahead in 1..span { least = min(least, @spare(ahead, limit, reserve)) }
+  var least = @headroom(0, limit, reserve)
+  for ahead in 1..span { least = min(least, @headroom(ahead, limit, reserve)) }
 
   least
 }
 
 // What's left for the coming minute in the window that ends `ahead` minutes after it.
-fn Window.spare(self, ahead: Int, limit: Int, reserve: Int) -> Int {
+fn Window.headroom(self, ahead: Int, limit: Int, reserve: Int) -> Int {
   require 0 <= ahead < span
 
   span * limit - @draws[ahead + 1..].sum() - ahead * reserve
