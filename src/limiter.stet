@@ -62,76 +62,71 @@ fn reserve_for(critical: Int, limit: Kilowatts) -> Int {
   critical.clamp(limit.units * 9 / 10, limit.units)
 }
 
-// Decides one minute, in which each load asks for its entry in `demands`. `catch_ups` says how
-// much of each is catch-up, which is only quoted, and has no part in the decision.
+// Decides which loads are off in the coming minute. It sheds or restores, but never does both.
+fn Limiter.decide(edit self, demands: [Int], catch_ups: [Int]) -> List<Event> {
+  require demands.size == @loads.size and catch_ups.size == @loads.size
+
+  allowance = @window.allowance(@limit, @reserve)
+  if @draw(demands) > allowance {
+    @shed_down_to(allowance, demands, catch_ups)
+  } else {
+    // A restore that took the draw over the limit would only be shed again a few minutes later.
+    @restore_up_to(min(allowance, @limit), demands)
+  }
+}
+
+// Decides one minute and records its draw. Each load asks for its entry in `demands`. `catch_ups`
+// says how much of each is catch-up, which is only quoted, and has no part in the decision.
 pub fn Limiter.step(edit self, demands: [Int], catch_ups: [Int]) -> List<Event> {
   require demands.size == @loads.size and catch_ups.size == @loads.size
-  claim @loads == old @loads and @limit == old @limit and @now == old @now + 1
+  spec before = old self
+  spec asked = served(before.switches, demands)  // By the loads that begin the minute on.
+  spec allowance = before.window.allowance(before.limit, before.reserve)
+  spec restore_allowance = min(allowance, before.limit)
+
+  // ## What's recorded
+  claim @loads == before.loads and @limit == before.limit and @now == before.now + 1
 
   // The window records what the loads that are left on really draw.
-  claim @window.draws == (old @window.draws)[1..] + [served(@switches, demands)]
+  claim @window.draws == before.window.draws[1..] + [served(@switches, demands)]
 
+  // A load's clock restarts when it's switched, and at no other time.
+  claim every i, switch in @switches {
+    switch.since
+      == if switch.is_off == before.switches[i].is_off {
+        before.switches[i].since
+      } else {
+        before.now
+      }
+  }
+
+  // Each load that's switched has one event, which says which way, and no other load has any.
+  claim reports(result, before.switches, @switches)
+
+  // Sheds go from the lowest priority up, restores from the highest down, and they never mix.
+  claim is_in_order(result, @loads)
+
+  // ## The limit and the reserve
   // The rolling demand is over the limit only while every sheddable load is off.
   claim if @window.draws.sum() > 15 * @limit { @is_all_shed() }
 
   // As long as the critical loads alone have stayed within the limit, so has the rolling demand.
-  claim if (old self).has_critical_reserve() and is_manageable(@loads, demands, @limit) {
+  claim if before.has_critical_reserve() and is_manageable(@loads, demands, @limit) {
     @has_critical_reserve() and @window.draws.sum() <= 15 * @limit
   }
 
   // Whatever they have drawn, no sheddable load is left on unless there's room for their ratings.
   claim @has_critical_reserve() or @is_all_shed()
 
-  // Only sparing a load can use up the reserve that they leave.
-  claim if (old self).has_whole_reserve()
-      and is_manageable(@loads, demands, @limit)
-      and every i, load in @loads { load.is_critical or (old self).has_had_time(i) } {
-    @has_whole_reserve()
+  // ## Sheds
+  // Nothing is shed if the window can take what the running loads ask for.
+  claim if asked <= allowance {
+    every event in result { event.change is :restore(_) }
   }
 
-  // A load's clock restarts when it's switched, and at no other time.
-  claim every i, switch in @switches {
-    switch.since
-      == if switch.is_off == (old @switches)[i].is_off {
-        (old @switches)[i].since
-      } else {
-        old @now
-      }
-  }
-
-  // A load that's shed stays off for at least its minimum off time.
-  claim every i, before in old @switches {
-    if before.is_off and old @now - before.since < @loads[i].min_off { @switches[i].is_off }
-  }
-
-  // Each load that's switched has one event, which says which way, and no other load has any.
-  claim reports(result, old @switches, @switches)
-
-  // Sheds go from the lowest priority up, restores from the highest down, and they never mix.
-  claim is_in_order(result, @loads)
-
-  // A load is shed before it has had its minimum on time only if the draw, with it on, would take
-  // the rolling demand over the limit, now or once the critical loads drew all that they might.
+  // Shedding stops as soon as the draw fits.
   claim every event in result {
-    if event.change is :shed(_, _) and not (old self).has_had_time(event.load) {
-      not (old self).is_safe(event.draw)
-    }
-  }
-
-  // Just those sheds are marked as cutting a run short, and each gives its run's length.
-  claim every event in result { (old self).is_marked_truly(event) }
-
-  // The draw is only left over the allowance to spare a load. Any other that's still on is waiting
-  // for one of lower priority.
-  claim if served(@switches, demands) > (old @window).allowance(@limit, @reserve) {
-    every i in 0..@loads.size {
-      if @is_next_in_line(i) { not (old self).has_had_time(i) }
-    }
-  }
-
-  // A minute that asks for more than the allowance has no restores, even if it has no sheds.
-  claim if served(old @switches, demands) > (old @window).allowance(@limit, @reserve) {
-    every event in result { event.change is :shed(_, _) }
+    if event.change is :shed(_, _) { event.draw > allowance }
   }
 
   // Equals take turns. None that's left on had been on longer than one that was shed, unless it was
@@ -142,103 +137,100 @@ pub fn Limiter.step(edit self, demands: [Int], catch_ups: [Int]) -> List<Event> 
           and load.priority == @loads[event.load].priority
           and not load.is_critical
           and not @switches[i].is_off {
-        (old self).goes_before(event.load, i)
+        before.goes_before(event.load, i)
       }
     }
   }
 
-  // None that has rested and would fit is passed over for one that was off for less time.
+  // ## Sparing
+  // The draw is only left over the allowance to spare a load. Any other that's still on is waiting
+  // for one of lower priority.
+  claim if served(@switches, demands) > allowance {
+    every i in 0..@loads.size {
+      if @is_next_in_line(i) { not before.has_had_time(i) }
+    }
+  }
+
+  // Only sparing a load can use up the reserve that the critical loads leave.
+  claim if before.has_whole_reserve()
+      and is_manageable(@loads, demands, @limit)
+      and every i, load in @loads { load.is_critical or before.has_had_time(i) } {
+    @has_whole_reserve()
+  }
+
+  // A load is shed before it has had its minimum on time only if the draw, with it on, would take
+  // the rolling demand over the limit, now or once the critical loads drew all that they might.
+  claim every event in result {
+    if event.change is :shed(_, _) and not before.has_had_time(event.load) {
+      not before.is_safe(event.draw)
+    }
+  }
+
+  // ## Restores
+  // A load that's shed stays off for at least its minimum off time.
+  claim every i, switch in before.switches {
+    if switch.is_off and before.now - switch.since < @loads[i].min_off { @switches[i].is_off }
+  }
+
+  // A minute that asks for more than the allowance has no restores, even if it has no sheds.
+  claim if asked > allowance {
+    every event in result { event.change is :shed(_, _) }
+  }
+
+  // Any other minute leaves no load off that could have been restored.
+  claim if asked <= allowance {
+    every i, load in @loads {
+      if @switches[i].is_off
+          and before.now - @switches[i].since >= load.min_off
+          and not @is_outranked(i) {
+        served(@switches, demands) + demands[i] > restore_allowance
+      }
+    }
+  }
+
+  // A restore fits under both the allowance and the limit.
+  claim every event in result {
+    if event.change is :restore(_) { event.draw <= restore_allowance }
+  }
+
+  // Equals take turns. None that has rested and would fit is passed over for one that was off for
+  // less time.
   claim every event in result {
     every i, load in @loads {
       if event.change is :restore(minutes_off)
           and load.priority == @loads[event.load].priority
           and @switches[i].is_off
-          and old @now - @switches[i].since >= load.min_off
+          and before.now - @switches[i].since >= load.min_off
           and event.draw - demands[event.load] + demands[i] <= event.allowed {
-        old @now - @switches[i].since <= minutes_off
+        before.now - @switches[i].since <= minutes_off
       }
     }
   }
+
+  // ## The figures that an event quotes
+  // The draw and the allowance that it gives as its reason are the real ones.
+  claim gives_true_draws(result, asked, demands)
+  claim every event in result {
+    event.allowed == if event.change is :shed(_, _) { allowance } else { restore_allowance }
+  }
+
+  // So is the catch-up that a shed quotes.
+  claim gives_true_catch_ups(result, served(before.switches, catch_ups), catch_ups)
+
+  // A shed is marked just if it cuts a run short, and then gives the run's length.
+  claim every event in result { before.is_marked_truly(event) }
 
   // A restore says how long its load was off.
   claim every event in result {
     if event.change is :restore(minutes_off) {
-      minutes_off == old @now - (old @switches)[event.load].since
+      minutes_off == before.now - before.switches[event.load].since
     }
   }
 
-  // Nothing is shed if the window can take what the running loads ask for.
-  claim if served(old @switches, demands) <= (old @window).allowance(@limit, @reserve) {
-    every event in result { event.change is :restore(_) }
-  }
-
-  // Shedding stops as soon as the draw fits.
-  claim every event in result {
-    if event.change is :shed(_, _) { event.draw > (old @window).allowance(@limit, @reserve) }
-  }
-
-  // A restore fits under both the allowance and the limit.
-  claim every event in result {
-    if event.change is :restore(_) {
-      event.draw <= min((old @window).allowance(@limit, @reserve), @limit)
-    }
-  }
-
-  // The draw and the allowance that an event gives as its reason are the real ones.
-  claim gives_true_draws(result, served(old @switches, demands), demands)
-  claim every event in result {
-    event.allowed
-      == if event.change is :shed(_, _) {
-        (old @window).allowance(@limit, @reserve)
-      } else {
-        min((old @window).allowance(@limit, @reserve), @limit)
-      }
-  }
-
-  // So is the catch-up that a shed quotes.
-  claim gives_true_catch_ups(result, served(old @switches, catch_ups), catch_ups)
-
-  // A minute with no sheds leaves no load off that could have been restored.
-  claim if served(old @switches, demands) <= (old @window).allowance(@limit, @reserve) {
-    every i, load in @loads {
-      if @switches[i].is_off
-          and old @now - @switches[i].since >= load.min_off
-          and not @is_outranked(i) {
-        served(@switches, demands) + demands[i]
-          > min((old @window).allowance(@limit, @reserve), @limit)
-      }
-    }
-  }
-
-  allowance = @window.allowance(@limit, @reserve)
-  events = if @draw(demands) > allowance {
-    @shed_down_to(allowance, demands, catch_ups)
-  } else {
-    // A restore that took the draw over the limit would only be shed again a few minutes later.
-    @restore_up_to(min(allowance, @limit), demands)
-  }
-
-  draw = @draw(demands)
-  prove if @is_all_shed() and is_manageable(@loads, demands, @limit) {
-    draw <= @critical_reserve
-  } by {
-    critical_loads_fit(self, demands)
-  }
-
-  spec earlier = @window
-  @window.push(draw)
-  prove if draw <= allowance { @has_whole_reserve() } by {
-    window.keeps_room(earlier, @window, draw, @limit, @reserve)
-  }
-
-  prove if draw <= allowance or (old self).is_safe(draw) {
-    @has_critical_reserve() and @window.draws.sum() <= 15 * @limit
-  } by {
-    // This is why the limit goes on holding: each minute leaves room for the next.
-    window.keeps_room(earlier, @window, draw, @limit, @critical_reserve)
-  }
-
+  events = @decide(demands, catch_ups)
+  @window.push(@draw(demands))
   @now += 1
+  proof draw_keeps_reserves(before, self, demands, allowance)
   events
 }
 
@@ -581,6 +573,33 @@ pub spec fn served(switches: [Switch], demands: [Int]) -> Int {
 
 spec fn share(switches: [Switch], demands: [Int], i: Int) -> Int {
   if switches.get(i) is some(switch) and not switch.is_off { demands.get(i) else 0 } else { 0 }
+}
+
+// This is why the limit goes on holding: each minute's draw leaves room for the next.
+proof fn draw_keeps_reserves(before: Limiter, after: Limiter, demands: [Int], allowance: Int) {
+  spec draw = served(after.switches, demands)
+
+  require after.loads == before.loads, after.limit == before.limit
+  require after.window.draws == before.window.draws[1..] + [draw]
+  require every ahead in 0..15 {
+    before.window.draws[ahead + 1..].sum() + allowance + ahead * before.reserve <= 15 * before.limit
+  }
+
+  claim if after.is_all_shed() and is_manageable(after.loads, demands, after.limit) {
+    draw <= after.critical_reserve
+  } by {
+    critical_loads_fit(after, demands)
+  }
+
+  claim if draw <= allowance { after.has_whole_reserve() } by {
+    window.keeps_room(before.window, after.window, draw, after.limit, after.reserve)
+  }
+
+  claim if draw <= allowance or before.is_safe(draw) {
+    after.has_critical_reserve() and after.window.draws.sum() <= 15 * after.limit
+  } by {
+    window.keeps_room(before.window, after.window, draw, after.limit, after.critical_reserve)
+  }
 }
 
 // With every sheddable load off, what's left fits in the critical loads' part of the reserve.
