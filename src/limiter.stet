@@ -1,5 +1,7 @@
 // The demand limiter, which decides each minute which loads are off. All power is in watts, and a
 // load is named by its position in the list of loads.
+part limiter/shedding, limiter/restoring, limiter/terms, limiter/lemmas
+
 import ./loads { Kilowatts, Load }
 import ./window { Window }
 
@@ -246,372 +248,4 @@ fn Limiter.draw(self, demands: [Int]) -> Int {
   total
 }
 
-fn Limiter.shed_down_to(edit self, allowed: Int, demands: [Int], catch_ups: [Int]) -> List<Event> {
-  require demands.size == @loads.size and catch_ups.size == @loads.size
-  claim identical(self, Limiter { ..old self, switches: @switches })
-  claim served(@switches, demands) <= allowed
-    or @is_safe(served(@switches, demands))
-    or @is_all_shed()
-  claim if served(@switches, demands) > allowed {
-    every i in 0..@loads.size {
-      if @is_next_in_line(i) { not (old self).has_had_time(i) }
-    }
-  }
-
-  claim if every i, load in @loads { load.is_critical or (old self).has_had_time(i) } {
-    served(@switches, demands) <= allowed or @is_all_shed()
-  }
-
-  claim every event in result {
-    (old self).has_had_time(event.load) or not @is_safe(event.draw)
-  }
-
-  claim every event in result { (old self).is_marked_truly(event) }
-  claim every i, switch in @switches {
-    switch == (old @switches)[i]
-      or (not (old @switches)[i].is_off and switch == Switch { is_off: true, since: @now })
-  }
-
-  claim reports(result, old @switches, @switches)
-  claim every event in result {
-    event.change is :shed(_, _) and event.draw > allowed and event.allowed == allowed
-  }
-
-  claim gives_true_draws(result, served(old @switches, demands), demands)
-  claim gives_true_catch_ups(result, served(old @switches, catch_ups), catch_ups)
-  claim is_in_order(result, @loads)
-  claim every event in result {
-    every i, load in @loads {
-      if @can_shed(i) and load.priority == @loads[event.load].priority {
-        (old self).goes_before(event.load, i)
-      }
-    }
-  }
-
-  var events = List<Event>(), catch_up = @draw(catch_ups)
-  loop {
-    invariant reports(events, old @switches, @switches)
-    invariant catch_up == draw_after(events, served(old @switches, catch_ups), catch_ups)
-    invariant served(@switches, demands)
-      == draw_after(events, served(old @switches, demands), demands)
-
-    // This is why the sheds are in order: none so far outranks a load that's still to be shed.
-    invariant every event in events {
-      event.change is :shed(_, _) and every i, load in @loads {
-        if @can_shed(i) { @loads[event.load].priority <= load.priority }
-      }
-    }
-
-    draw = @draw(demands)
-    if draw <= allowed { return events }
-    load = @next_to_shed() else return events
-
-    // Sparing this load leaves the more important ones on too, since they can't be shed before it.
-    if @needs_time(load) and draw <= @ceiling() { return events }
-    short_run: Int? = if @needs_time(load) { @now - @switches[load].since } else { none }
-    spec before = @switches
-    @switches[load] = Switch { is_off: true, since: @now }
-    proof one_switch_changes_the_draw(before, @switches, demands, load)
-    events.push(Event { load, change: :shed(catch_up, short_run), draw, allowed })
-    catch_up -= catch_ups[load]
-  }
-}
-
-// The most that the coming minute can draw to spare a load. Any more would take the rolling demand
-// over the limit, or leave too little room for the critical loads to keep within it.
-fn Limiter.ceiling(self) -> Int { @window.allowance(@limit, @critical_reserve) }
-
-// The running sheddable load of lowest priority. Equals take turns: the one that has been on
-// longest goes first, but those that haven't had their minimum on time go last.
-fn Limiter.next_to_shed(self) -> Size? {
-  claim if result is none { @is_all_shed() }
-  claim if result is some(chosen) {
-    chosen < @loads.size and @can_shed(chosen) and every i, load in @loads {
-      if @can_shed(i) {
-        @loads[chosen].priority < load.priority
-          or (@loads[chosen].priority == load.priority and @goes_before(chosen, i))
-      }
-    }
-  }
-
-  running = @positions().filter(i => @can_shed(i))
-  running.min_by(i => (@loads[i].priority, @needs_time(i), @switches[i].since))
-}
-
-fn Limiter.can_shed(self, load: Size) -> Bool {
-  require load < @loads.size
-
-  not @loads[load].is_critical and not @switches[load].is_off
-}
-
-// Whether a running load was restored less than its minimum on time ago.
-fn Limiter.needs_time(self, load: Size) -> Bool {
-  require load < @loads.size
-
-  @switches[load].since >= 0 and @now - @switches[load].since < @loads[load].minutes_to_run()
-}
-
-fn Limiter.restore_up_to(edit self, allowed: Int, demands: [Int]) -> List<Event> {
-  require demands.size == @loads.size
-  claim identical(self, Limiter { ..old self, switches: @switches })
-  claim served(@switches, demands) <= max(allowed, served(old @switches, demands))
-  claim every i, switch in @switches {
-    switch == (old @switches)[i]
-      or ((old self).has_rested(i) and switch == Switch { is_off: false, since: @now })
-  }
-
-  claim reports(result, old @switches, @switches)
-  claim gives_true_draws(result, served(old @switches, demands), demands)
-  claim every event in result { event.draw <= allowed and event.allowed == allowed }
-  claim every i in 0..@loads.size {
-    if @has_rested(i) and not @is_outranked(i) { served(@switches, demands) + demands[i] > allowed }
-  }
-
-  claim is_in_order(result, @loads)
-  claim every event in result {
-    event.change is :restore(minutes_off)
-      and minutes_off == @now - (old @switches)[event.load].since
-  }
-
-  claim every event in result {
-    every i, load in @loads {
-      if @has_rested(i)
-          and load.priority == @loads[event.load].priority
-          and event.draw - demands[event.load] + demands[i] <= allowed {
-        (old @switches)[event.load].since <= @switches[i].since
-      }
-    }
-  }
-
-  var events = List<Event>()
-  loop {
-    invariant reports(events, old @switches, @switches)
-    invariant gives_true_draws(events, served(old @switches, demands), demands)
-    invariant served(@switches, demands)
-      == draw_after(events, served(old @switches, demands), demands)
-    invariant is_in_order(events, @loads)
-    invariant every event in events {
-      every i, load in @loads {
-        if @switches[i].is_off { load.priority <= @loads[event.load].priority }
-      }
-    }
-
-    load = @next_to_restore(allowed - @draw(demands), demands) else return events
-    minutes_off = @now - @switches[load].since
-    spec before = @switches
-    @switches[load] = Switch { is_off: false, since: @now }
-    proof one_switch_changes_the_draw(before, @switches, demands, load)
-    events.push(Event { load, change: :restore(minutes_off), draw: @draw(demands), allowed })
-  }
-}
-
-// A load that has rested and fits in `room`, from among the most important of those that are off.
-// Equals take turns: the one that has been off longest goes first.
-fn Limiter.next_to_restore(self, room: Int, demands: [Int]) -> Size? {
-  require demands.size == @loads.size
-  claim if result is some(chosen) {
-    chosen < @loads.size and @has_rested(chosen) and demands[chosen] <= room
-  }
-
-  claim if result is some(chosen) {
-    every i, load in @loads {
-      if @switches[i].is_off { load.priority <= @loads[chosen].priority }
-    }
-  }
-
-  claim if result is some(chosen) {
-    every i, load in @loads {
-      if @has_rested(i) and load.priority == @loads[chosen].priority and demands[i] <= room {
-        @switches[chosen].since <= @switches[i].since
-      }
-    }
-  }
-
-  claim if result is none {
-    every i in 0..@loads.size {
-      if @has_rested(i) and not @is_outranked(i) { demands[i] > room }
-    }
-  }
-
-  off = @positions().filter(i => @switches[i].is_off)
-  top_priority = try off.map(i => @loads[i].priority).max()
-  off
-    .filter(i => @loads[i].priority == top_priority and @has_rested(i) and demands[i] <= room)
-    .min_by(i => @switches[i].since)
-}
-
-// Whether a load is off, and has been for its minimum off time.
-fn Limiter.has_rested(self, load: Size) -> Bool {
-  require load < @loads.size
-
-  @switches[load].is_off and @now - @switches[load].since >= @loads[load].min_off
-}
-
 fn Limiter.positions(self) -> List<Size> { List.filled_by(@loads.size, i => i) }
-
-pub spec fn Limiter.is_all_shed(self) -> Bool {
-  every i, load in @loads { load.is_critical or @switches[i].is_off }
-}
-
-// Whether a load of higher priority than this one is off.
-pub spec fn Limiter.is_outranked(self, load: Int) -> Bool {
-  any i, other in @loads {
-    @switches[i].is_off and other.priority > @loads[load].priority
-  }
-}
-
-// Whether a sheddable load is on, and none of lower priority is.
-pub spec fn Limiter.is_next_in_line(self, load: Int) -> Bool {
-  not @loads[load].is_critical and not @switches[load].is_off and every i, other in @loads {
-    other.is_critical or @switches[i].is_off or other.priority >= @loads[load].priority
-  }
-}
-
-// Whether a load that's on has been so since the replay began, or for its minimum on time.
-pub spec fn Limiter.has_had_time(self, load: Int) -> Bool {
-  @switches[load].since < 0 or @now >= @switches[load].since + (@loads[load].min_on else 0)
-}
-
-// Whether a shed gives the minutes since its load's restore, just if the load hasn't had its time.
-pub spec fn Limiter.is_marked_truly(self, event: Event) -> Bool {
-  match event.change {
-    :shed(_, none) => @has_had_time(event.load)
-    :shed(_, some(minutes_on)) =>
-      not @has_had_time(event.load) and minutes_on == @now - @switches[event.load].since
-    :restore(_) => true
-  }
-}
-
-// Whether, of two running loads of equal priority, `first` may be shed while `second` stays on.
-pub spec fn Limiter.goes_before(self, first: Int, second: Int) -> Bool {
-  if @has_had_time(first) == @has_had_time(second) {
-    @switches[first].since <= @switches[second].since
-  } else {
-    @has_had_time(first)
-  }
-}
-
-// Whether the rolling demand stays within the limit if the coming minute draws `draw`, and each one
-// after it draws the critical loads' ratings, up to the limit.
-pub spec fn Limiter.is_safe(self, draw: Int) -> Bool {
-  every ahead in 0..15 {
-    @window.draws[ahead + 1..].sum() + draw + ahead * @critical_reserve <= 15 * @limit
-  }
-}
-
-// Whether the window has room for the critical loads' ratings, up to the limit.
-pub spec fn Limiter.has_critical_reserve(self) -> Bool {
-  @window.has_room(@limit, @critical_reserve)
-}
-
-pub spec fn Limiter.has_whole_reserve(self) -> Bool { @window.has_room(@limit, @reserve) }
-
-// Whether each load asks for no more than its rating, and the critical ones alone fit the limit.
-pub spec fn is_manageable(loads: [Load], demands: [Int], limit: Int) -> Bool {
-  demands.size == loads.size
-    and (every i, load in loads { demands[i] <= load.rating.units })
-    and critical_total(loads, demands) <= limit
-}
-
-spec fn critical_total(loads: [Load], powers: [Int]) -> Int {
-  range_list(0, loads.size).sum(i => if loads[i].is_critical { powers.get(i) else 0 } else { 0 })
-}
-
-spec fn ratings(loads: [Load]) -> [Int] { loads.map(load => load.rating.units) }
-
-// Whether `events` tells of just the changes from `before` to `after`, once each.
-pub spec fn reports(events: [Event], before: [Switch], after: [Switch]) -> Bool {
-  before.size == after.size
-    and (every event in events {
-      event.load < after.size and (event.change is :shed(_, _)) == after[event.load].is_off
-    })
-    and (every i, switch in after {
-      events.count(event => event.load == i)
-        == if switch.is_off == before[i].is_off { 0 } else { 1 }
-    })
-}
-
-// Whether `events` are all sheds, by rising priority, or all restores, by falling priority.
-pub spec fn is_in_order(events: [Event], loads: [Load]) -> Bool {
-  (every event in events { event.load < loads.size }) and every i, later in events {
-    every earlier in events[..i] {
-      if earlier.change is :shed(_, _) {
-        later.change is :shed(_, _) and loads[earlier.load].priority <= loads[later.load].priority
-      } else {
-        later.change is :restore(_) and loads[earlier.load].priority >= loads[later.load].priority
-      }
-    }
-  }
-}
-
-// Whether each event gives the draw with its load on, if the building drew `start` before them all.
-pub spec fn gives_true_draws(events: [Event], start: Int, demands: [Int]) -> Bool {
-  every i, event in events {
-    event.draw
-      == draw_after(events[..if event.change is :shed(_, _) { i } else { i + 1 }], start, demands)
-  }
-}
-
-// Whether each shed gives the catch-up in its draw, if there was `start` of it before them all.
-pub spec fn gives_true_catch_ups(events: [Event], start: Int, catch_ups: [Int]) -> Bool {
-  every i, event in events {
-    if event.change is :shed(catch_up, _) { catch_up == draw_after(events[..i], start, catch_ups) }
-  }
-}
-
-spec fn draw_after(events: [Event], start: Int, demands: [Int]) -> Int {
-  start + events.sum(event => {
-    demand = demands.get(event.load) else 0
-    if event.change is :shed(_, _) { -demand } else { demand }
-  })
-}
-
-// What the loads that are on draw between them.
-pub spec fn served(switches: [Switch], demands: [Int]) -> Int {
-  range_list(0, demands.size).sum(i => share(switches, demands, i))
-}
-
-spec fn share(switches: [Switch], demands: [Int], i: Int) -> Int {
-  if switches.get(i) is some(switch) and not switch.is_off { demands.get(i) else 0 } else { 0 }
-}
-
-// This is why the limit goes on holding: each minute's draw leaves room for the next.
-proof fn draw_keeps_reserves(before: Limiter, after: Limiter, demands: [Int], allowance: Int) {
-  spec draw = served(after.switches, demands)
-
-  require after.loads == before.loads, after.limit == before.limit
-  require after.window.draws == before.window.draws[1..] + [draw]
-  require every ahead in 0..15 {
-    before.window.draws[ahead + 1..].sum() + allowance + ahead * before.reserve <= 15 * before.limit
-  }
-
-  claim if after.is_all_shed() and is_manageable(after.loads, demands, after.limit) {
-    draw <= after.critical_reserve
-  } by {
-    critical_loads_fit(after, demands)
-  }
-
-  claim if draw <= allowance { after.has_whole_reserve() } by {
-    window.keeps_room(before.window, after.window, draw, after.limit, after.reserve)
-  }
-
-  claim if draw <= allowance or before.is_safe(draw) {
-    after.has_critical_reserve() and after.window.draws.sum() <= 15 * after.limit
-  } by {
-    window.keeps_room(before.window, after.window, draw, after.limit, after.critical_reserve)
-  }
-}
-
-// With every sheddable load off, what's left fits in the critical loads' part of the reserve.
-proof fn critical_loads_fit(limiter: Limiter, demands: [Int]) {
-  require limiter.is_all_shed(), is_manageable(limiter.loads, demands, limiter.limit)
-  claim served(limiter.switches, demands) <= limiter.critical_reserve
-}
-
-// Switching a load changes the draw by just what that load asks for.
-proof fn one_switch_changes_the_draw(before: [Switch], after: [Switch], demands: [Int], load: Int) {
-  require before.size == after.size == demands.size, 0 <= load < demands.size
-  require after == before.with_item_at(load, after[load]), after[load].is_off != before[load].is_off
-  claim served(after, demands)
-    == served(before, demands) + if after[load].is_off { -demands[load] } else { demands[load] }
-}
