@@ -5,7 +5,7 @@ import ./history {
   Minute, draws, ends_with_window, has_been_off_since, has_been_on_for, has_been_on_since,
   none_catch_up, rolling, unlimited_draws, was_off,
 }
-import ./limiter { Event, Limiter }
+import ./limiter { Change, Event, Limiter, Switch }
 import ./loads { Kilowatts, Load, are_within_ratings }
 import ./overruns { Overruns }
 import ./window { Window }
@@ -240,10 +240,9 @@ pub fn Replay.step(edit self, demands: [Int]) -> List<Event> {
   @overruns.record(demand)
   @peak.raise(demand, minute)
   @unlimited_peak.raise(@unlimited.average(), minute)
-  update_tallies(edit @tallies, @limiter.switches, demands, minute)
-  count_short_runs(edit @tallies, events)
+  update_tallies(edit @tallies, @limiter.switches, demands, events)
 
-  // The rest is only for the proof. The events and the tallies agree with this minute's record.
+  // The rest is only for the proof. The events agree with this minute's record.
   spec off = @limiter.switches.map(switch => switch.is_off)
   spec latest = Minute { demands, catch_ups, off, events }
   prove every i, before in old @limiter.switches { latest.reports(i, before.is_off) } by {
@@ -255,11 +254,6 @@ pub fn Replay.step(edit self, demands: [Int]) -> List<Event> {
     if event.change is :shed(_, _) { not (old @limiter.switches)[event.load].is_off }
   } by {
     shed_was_on(events, old @limiter.switches, @limiter.switches, event)
-  }
-
-  prove every i, tally in @tallies {
-    tally.sheds == (old @tallies)[i].sheds + latest.sheds(i)
-      and tally.minutes_off == (old @tallies)[i].minutes_off + if latest.is_off(i) { 1 } else { 0 }
   }
 
   @history = proof_only(@history + [latest])
@@ -348,54 +342,39 @@ fn Peak.raise(edit self, demand: Int, minute: Int) {
   if demand > @demand { self = Peak { demand, minute } }
 }
 
-fn update_tallies(
-  edit tallies: List<Tally>,
-  switches: [limiter.Switch],
-  demands: [Int],
-  minute: Int,
-) {
+// Once the limiter has decided a minute, each load's energy is tallied by its switch, and its sheds
+// by the events.
+fn update_tallies(edit tallies: List<Tally>, switches: [Switch], demands: [Int], events: [Event]) {
   require tallies.size == switches.size == demands.size
   claim tallies.size == old tallies.size
-  claim every i, before in old tallies { tallies[i].runs_cut_short == before.runs_cut_short }
   claim every i, before in old tallies {
-    if switches[i].is_off {
-      tallies[i].served == before.served
-        and tallies[i].deferred == before.deferred + demands[i]
-        and tallies[i].minutes_off == before.minutes_off + 1
-        and tallies[i].sheds == before.sheds + if switches[i].since == minute { 1 } else { 0 }
-    } else {
-      tallies[i].served == before.served + demands[i]
-        and tallies[i].deferred == before.deferred
-        and tallies[i].minutes_off == before.minutes_off
-        and tallies[i].sheds == before.sheds
-    }
-  }
-
-  for i, edit tally in tallies { tally.add(demands[i], switches[i], minute) }
-}
-
-fn Tally.add(edit self, demand: Int, switch: limiter.Switch, minute: Int) {
-  if switch.is_off {
-    @deferred += demand
-    @minutes_off += 1
-    if switch.since == minute { @sheds += 1 }
-  } else {
-    @served += demand
-  }
-}
-
-fn count_short_runs(edit tallies: List<Tally>, events: [Event]) {
-  claim tallies.size == old tallies.size
-  claim every i, before in old tallies {
-    tallies[i] == Tally { ..before, runs_cut_short: tallies[i].runs_cut_short }
+    tallies[i].served == before.served + (if switches[i].is_off { 0 } else { demands[i] })
+      and tallies[i].deferred == before.deferred + (if switches[i].is_off { demands[i] } else { 0 })
+      and tallies[i].minutes_off == before.minutes_off + (if switches[i].is_off { 1 } else { 0 })
+      and tallies[i].sheds
+        == before.sheds + events.count(event => event.load == i and event.change is :shed(_, _))
       and tallies[i].runs_cut_short
         == before.runs_cut_short
           + events.count(event => event.load == i and event.change is :shed(_, some(_)))
   }
 
-  for event in events {
-    if event.change is :shed(_, some(_)) { tallies[event.load].runs_cut_short += 1 }
+  for i, edit tally in tallies { tally.add_minute(demands[i], switches[i].is_off) }
+  for event in events { tallies[event.load].add_change(event.change) }
+}
+
+fn Tally.add_minute(edit self, demand: Int, is_off: Bool) {
+  if is_off {
+    @deferred += demand
+    @minutes_off += 1
+  } else {
+    @served += demand
   }
+}
+
+fn Tally.add_change(edit self, change: Change) {
+  :shed(_, cut_short_after) = change else return
+  @sheds += 1
+  if cut_short_after is not none { @runs_cut_short += 1 }
 }
 
 spec fn Peak.is_peak_of(self, powers: [Int]) -> Bool {
@@ -406,18 +385,13 @@ spec fn Peak.is_peak_of(self, powers: [Int]) -> Bool {
 }
 
 // The limiter's one event for each switch is a shed or a restore, as the history sees it.
-proof fn events_match(minute: Minute, before: [limiter.Switch], after: [limiter.Switch], i: Int) {
+proof fn events_match(minute: Minute, before: [Switch], after: [Switch], i: Int) {
   require limiter.reports(minute.events, before, after), 0 <= i < after.size
   require minute.is_off(i) == after[i].is_off
   claim minute.reports(i, before[i].is_off)
 }
 
-proof fn shed_was_on(
-  events: [Event],
-  before: [limiter.Switch],
-  after: [limiter.Switch],
-  event: Event,
-) {
+proof fn shed_was_on(events: [Event], before: [Switch], after: [Switch], event: Event) {
   require limiter.reports(events, before, after), events.has(event)
   claim if event.change is :shed(_, _) { not before[event.load].is_off }
 }
