@@ -251,7 +251,7 @@ fn audit(building: [Load], limit: Int, seed: u64, report: Str) {
       + [""]
       + audit.energy()
       + audit.backlogs()
-      + audit.short_runs()
+      + audit.runs_cut_short()
 }
 
 fn Audit.begin_minute(edit self, demands: [Int]) {
@@ -474,7 +474,7 @@ fn Audit.backlogs(self) -> List<Text> {
     + ["Total {thousandths(all_made_up)} {thousandths(all_expired)} {thousandths(all_owed)}"]
 }
 
-fn Audit.short_runs(self) -> List<Text> {
+fn Audit.runs_cut_short(self) -> List<Text> {
   var lines: List<Text> = ["", "Load Runs cut short"]
   for i, account in @accounts {
     if account.runs_cut_short > 0 { lines.push("{i} {account.runs_cut_short}") }

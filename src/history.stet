@@ -18,7 +18,7 @@ pub spec fn Minute.sheds(self, load: Int) -> Int {
   @events.count(event => event.load == load and event.change is :shed(_, _))
 }
 
-pub spec fn Minute.marked_sheds(self, load: Int) -> Int {
+pub spec fn Minute.runs_cut_short(self, load: Int) -> Int {
   @events.count(event => event.load == load and event.change is :shed(_, some(_)))
 }
 

@@ -8,9 +8,9 @@ import ./window { Window }
 // `since` is the minute in which the load was last switched, or -1 if it never has been.
 pub data Switch { is_off: Bool = false, since: Int = -1 }
 
-// A shed says how much of its draw is catch-up and, if its load hadn't had its minimum on time, how
-// many minutes it had had.
-pub type Change = shed(catch_up: Int, short_run: Int?) | restore(minutes_off: Int)
+// A shed says how much of its draw is catch-up and, if it cuts a run short of its load's minimum on
+// time, after how many minutes.
+pub type Change = shed(catch_up: Int, cut_short_after: Int?) | restore(minutes_off: Int)
 
 // A change, with its reason. `draw` is what the building draws with the load on, which is more than
 // `allowed` for a shed, and within it for a restore.
@@ -220,7 +220,7 @@ pub fn Limiter.step(edit self, demands: [Int], catch_ups: [Int]) -> List<Event> 
   claim gives_true_catch_ups(result, served(before.switches, catch_ups), catch_ups)
 
   // A shed is marked just if it cuts a run short, and then gives the run's length.
-  claim every event in result { before.is_marked_truly(event) }
+  claim every event in result { before.says_if_cut_short(event) }
 
   // A restore says how long its load was off.
   claim every event in result {

@@ -182,9 +182,9 @@ test "a load is shed early rather than take the rolling demand over the limit" {
 
 test "a shed gives the length of its run only if that was short of the minimum" {
   var limiter = just_restored([sheddable(1, min_on: 3)])
-  (minutes_on, short_run) = each((1, some(1)), (2, some(2)), (3, none), (4, none))
+  (minutes_on, cut_short_after) = each((1, some(1)), (2, some(2)), (3, none), (4, none))
   expect limiter.run(minutes_on - 1, [0]).is_empty()
-  expect limiter.step([5000], [0]).map(event => event.change) == [:shed(0, short_run)]
+  expect limiter.step([5000], [0]).map(event => event.change) == [:shed(0, cut_short_after)]
 }
 
 test "sparing a load leaves room for the critical loads' ratings, to the watt" {

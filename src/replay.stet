@@ -123,9 +123,9 @@ pub type Replay {
       and tally.minutes_off == @history.count(minute => minute.is_off(i))
   }
 
-  // Its count of runs cut short is that of its marked sheds.
+  // Its count of runs cut short is that of the sheds that say they cut one short.
   claim every i, tally in @tallies {
-    tally.runs_cut_short == @history.sum(minute => minute.marked_sheds(i))
+    tally.runs_cut_short == @history.sum(minute => minute.runs_cut_short(i))
   }
 
   // What a load's profile asks for is deferred if the load is off, and otherwise served.
@@ -217,8 +217,8 @@ pub fn Replay.step(edit self, demands: [Int]) -> List<Event> {
   // A shed is marked just if its load hadn't had its minimum on time, and then says how long the
   // load had been on since its last restore.
   claim every event in result {
-    if event.change is :shed(_, short_run) {
-      (short_run is none)
+    if event.change is :shed(_, cut_short_after) {
+      (cut_short_after is none)
         == has_been_on_for(old @history, @limiter.loads[event.load].min_on else 0, event.load)
     }
   }

@@ -10,10 +10,10 @@ pub fn event_line(event: Event, load: Load, minute: Int) -> Text {
   name = printed_name(load.name)
   (draw, allowed) = (kilowatts(event.draw), kilowatts(event.allowed))
   what = match event.change {
-    :shed(catch_up, short_run) => {
+    :shed(catch_up, cut_short_after) => {
       room = if event.allowed <= 0 { "has no room left" } else { "allows {allowed}" }
       note = if catch_up > 0 { " ({kilowatts(catch_up)} is catch-up)" } else { "" }
-      mark = if short_run is some(minutes_on) {
+      mark = if cut_short_after is some(minutes_on) {
         "; cut short: on {minutes_on} min (minimum {load.minutes_to_run()})"
       } else {
         ""
@@ -45,7 +45,7 @@ pub fn demand_line(replay: Replay) -> Text {
 pub fn summary(replay: Replay) -> Text {
   "\n{peak_section(replay)}\n{overrun_section(replay)}\n{energy_section(replay)}"
     + catch_up_section(replay)
-    + short_run_section(replay)
+    + runs_cut_short_section(replay)
 }
 
 fn peak_section(replay: Replay) -> Text {
@@ -118,7 +118,7 @@ fn catch_up_section(replay: Replay) -> Text {
 }
 
 // This begins with its own blank line too, since it's left out if no run was cut short.
-fn short_run_section(replay: Replay) -> Text {
+fn runs_cut_short_section(replay: Replay) -> Text {
   var rows: List<List<Text>> = [["Load", "Runs cut short"]]
   for i, load in replay.limiter.loads {
     runs = replay.tallies[i].runs_cut_short

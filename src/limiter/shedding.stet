@@ -22,7 +22,7 @@ fn Limiter.shed_down_to(edit self, allowed: Int, demands: [Int], catch_ups: [Int
     (old self).has_had_time(event.load) or not @is_safe(event.draw)
   }
 
-  claim every event in result { (old self).is_marked_truly(event) }
+  claim every event in result { (old self).says_if_cut_short(event) }
   claim every i, switch in @switches {
     switch == (old @switches)[i]
       or (not (old @switches)[i].is_off and switch == Switch { is_off: true, since: @now })
@@ -64,11 +64,11 @@ fn Limiter.shed_down_to(edit self, allowed: Int, demands: [Int], catch_ups: [Int
 
     // Sparing this load leaves the more important ones on too, since they can't be shed before it.
     if @needs_time(load) and draw <= @ceiling() { return events }
-    short_run: Int? = if @needs_time(load) { @now - @switches[load].since } else { none }
+    cut_short_after: Int? = if @needs_time(load) { @now - @switches[load].since } else { none }
     spec before = @switches
     @switches[load] = Switch { is_off: true, since: @now }
     proof one_switch_changes_the_draw(before, @switches, demands, load)
-    events.push(Event { load, change: :shed(catch_up, short_run), draw, allowed })
+    events.push(Event { load, change: :shed(catch_up, cut_short_after), draw, allowed })
     catch_up -= catch_ups[load]
   }
 }

@@ -26,7 +26,7 @@ pub spec fn Limiter.has_had_time(self, load: Int) -> Bool {
 }
 
 // Whether a shed gives the minutes since its load's restore, just if the load hasn't had its time.
-pub spec fn Limiter.is_marked_truly(self, event: Event) -> Bool {
+pub spec fn Limiter.says_if_cut_short(self, event: Event) -> Bool {
   match event.change {
     :shed(_, none) => @has_had_time(event.load)
     :shed(_, some(minutes_on)) =>
