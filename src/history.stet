@@ -82,6 +82,19 @@ pub spec fn has_been_on_for(history: [Minute], minutes: Int, load: Int) -> Bool 
   }
 }
 
+// Whether an event that comes after `history` quotes the real minutes. A restore says how long its
+// load was off. A shed is marked as cut short just if its load hadn't had its minimum on time, and
+// then says how long the load had been on since its last restore.
+pub spec fn quotes_true_minutes(history: [Minute], event: Event, load: Load) -> Bool {
+  had_time = has_been_on_for(history, load.min_on else 0, event.load)
+  match event.change {
+    :restore(minutes_off) => has_been_off_since(history, history.size - minutes_off, event.load)
+    :shed(_, none) => had_time
+    :shed(_, some(minutes_on)) =>
+      not had_time and has_been_on_since(history, history.size - minutes_on, event.load)
+  }
+}
+
 // What the building drew in each minute.
 pub spec fn draws(history: [Minute]) -> [Int] { history.map(minute => minute.draw()) }
 

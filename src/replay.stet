@@ -1,9 +1,11 @@
 // Runs the limiter through a period, and keeps the figures that the report needs. All power is in
 // watts, and all energy in watt-minutes.
+part replay/lemmas
+
 import ./backlog { Backlog }
 import ./history {
   Minute, draws, ends_with_window, has_been_off_since, has_been_on_for, has_been_on_since,
-  none_catch_up, rolling, unlimited_draws, was_off,
+  none_catch_up, quotes_true_minutes, rolling, unlimited_draws, was_off,
 }
 import ./limiter { Change, Event, Limiter, Switch }
 import ./loads { Kilowatts, Load, are_within_ratings }
@@ -207,26 +209,11 @@ pub fn Replay.step(edit self, demands: [Int]) -> List<Event> {
   claim @history.last() is some(minute)
     and limiter.gives_true_catch_ups(result, minute.catch_ups.sum(), minute.catch_ups)
 
-  // A restore says how long its load was off.
+  // A restore says how long its load was off, and a shed whether it cut a run short, and when.
   claim every event in result {
-    if event.change is :restore(minutes_off) {
-      has_been_off_since(old @history, old @history.size - minutes_off, event.load)
-    }
-  }
-
-  // A shed is marked just if its load hadn't had its minimum on time, and then says how long the
-  // load had been on since its last restore.
-  claim every event in result {
-    if event.change is :shed(_, cut_short_after) {
-      (cut_short_after is none)
-        == has_been_on_for(old @history, @limiter.loads[event.load].min_on else 0, event.load)
-    }
-  }
-
-  claim every event in result {
-    if event.change is :shed(_, some(minutes_on)) {
-      has_been_on_since(old @history, old @history.size - minutes_on, event.load)
-    }
+    quotes_true_minutes(old @history, event, @limiter.loads[event.load])
+  } by {
+    switch_gives_true_minutes(old self, result, @limiter.switches, event)
   }
 
   minute = @limiter.now
@@ -242,44 +229,18 @@ pub fn Replay.step(edit self, demands: [Int]) -> List<Event> {
   @unlimited_peak.raise(@unlimited.average(), minute)
   update_tallies(edit @tallies, @limiter.switches, demands, events)
 
-  // The rest is only for the proof. The events agree with this minute's record.
+  // The rest is only for the proof.
   spec off = @limiter.switches.map(switch => switch.is_off)
   spec latest = Minute { demands, catch_ups, off, events }
-  prove every i, before in old @limiter.switches { latest.reports(i, before.is_off) } by {
-    events_match(latest, old @limiter.switches, @limiter.switches, i)
-  }
-
-  // A load that's shed was on, so its switch had the minute of its last restore.
-  prove every event in events {
-    if event.change is :shed(_, _) { not (old @limiter.switches)[event.load].is_off }
-  } by {
-    shed_was_on(events, old @limiter.switches, @limiter.switches, event)
-  }
-
   @history = proof_only(@history + [latest])
-
-  // Both windows move on with the history.
-  prove latest.draw() == limiter.served(@limiter.switches, asked)
-  prove draws(@history) == draws(old @history) + [latest.draw()]
-  proof window_slides(draws(old @history), old @limiter.window.draws, latest.draw())
-  prove unlimited_draws(@history) == unlimited_draws(old @history) + [demands.sum()]
-  proof window_slides(unlimited_draws(old @history), old @unlimited.draws, demands.sum())
-
-  // Without catch-up, the limiter only ever takes away from a minute's draw.
-  proof draw_is_bounded(latest)
-  prove 0 <= latest.draw()
-  prove if none_catch_up(@limiter.loads) { latest.draw() <= demands.sum() }
-  prove if none_catch_up(@limiter.loads) {
-    @limiter.window.draws.sum() <= @unlimited.draws.sum()
-  } by {
-    less_on_each_minute(@limiter.window.draws, @unlimited.draws)
-  }
-
-  prove if none_catch_up(@limiter.loads) { @peak.demand <= @unlimited_peak.demand }
-
-  // If the critical loads fit, the limiter keeps the limit, and so no interval is added.
+  proof events_match_switches(latest, old @limiter.switches, @limiter.switches)
+  proof draw_is_what_is_served(latest, @limiter.switches, asked)
+  proof only_catch_up_adds_demand(old self, latest)
+  proof windows_follow_history(old self, latest)
+  proof peak_follows_history(old @peak, @peak, draws(old @history), latest.draw())
+  spec unlimited = unlimited_draws(old @history)
+  proof peak_follows_history(old @unlimited_peak, @unlimited_peak, unlimited, demands.sum())
   proof critical_demand_fits(latest, asked, @limiter.loads, @limiter.limit)
-  prove if demand <= @limiter.limit { @overruns.intervals == old @overruns.intervals }
   events
 }
 
@@ -382,49 +343,4 @@ spec fn Peak.is_peak_of(self, powers: [Int]) -> Bool {
     and rolling(powers, @minute) == @demand
     and (every at in 0..@minute { rolling(powers, at) < @demand })
     and every at in 0..powers.size { rolling(powers, at) <= @demand }
-}
-
-// The limiter's one event for each switch is a shed or a restore, as the history sees it.
-proof fn events_match(minute: Minute, before: [Switch], after: [Switch], i: Int) {
-  require limiter.reports(minute.events, before, after), 0 <= i < after.size
-  require minute.is_off(i) == after[i].is_off
-  claim minute.reports(i, before[i].is_off)
-}
-
-proof fn shed_was_on(events: [Event], before: [Switch], after: [Switch], event: Event) {
-  require limiter.reports(events, before, after), events.has(event)
-  claim if event.change is :shed(_, _) { not before[event.load].is_off }
-}
-
-// A new minute moves the window on, and leaves the earlier readings as they were.
-proof fn window_slides(powers: [Int], window: [Int], next: Int) {
-  require ends_with_window(powers, window)
-  claim ends_with_window(powers + [next], window[1..] + [next])
-  claim rolling(powers + [next], powers.size) == (window[1..] + [next]).sum().ceil_div(15)
-  claim every at in 0..powers.size { rolling(powers + [next], at) == rolling(powers, at) }
-}
-
-// Only catch-up can take a minute's draw above what the profiles ask for.
-proof fn draw_is_bounded(minute: Minute) {
-  require every i in 0..minute.demands.size { minute.demand(i) >= 0 and minute.catch_up(i) >= 0 }
-  claim minute.draw() >= 0
-  claim if every i in 0..minute.demands.size { minute.catch_up(i) == 0 } {
-    minute.draw() <= minute.demands.sum()
-  }
-}
-
-// The rule's condition on a minute is the one that the limiter's own claim needs.
-proof fn critical_demand_fits(minute: Minute, asked: [Int], loads: [Load], limit: Int) {
-  require are_within_ratings(asked, loads)
-  require every i, load in loads {
-    if load.is_critical { asked[i] == minute.demand(i) }
-  }
-
-  claim if minute.critical_demand(loads) <= limit { limiter.is_manageable(loads, asked, limit) }
-}
-
-// A window that has no more than another in any minute has no more in all.
-proof fn less_on_each_minute(less: [Int], more: [Int]) {
-  require less.size == more.size, every at, power in less { power <= more[at] }
-  claim less.sum() <= more.sum()
 }
