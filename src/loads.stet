@@ -41,10 +41,10 @@ Load is csv.Csv {
 }
 
 // How much of its deferred energy a load comes to owe. A blank cell is 0.
-pub fn Load.percent_owed(self) -> Percent { @catch_up_percent else 0 }
+pub fn Load.catch_up_percent_or_zero(self) -> Percent { @catch_up_percent else 0 }
 
 // How long a load should stay on after each restore. A blank cell is 0.
-pub fn Load.minutes_to_run(self) -> Minutes { @min_on else 0 }
+pub fn Load.min_on_or_zero(self) -> Minutes { @min_on else 0 }
 
 // Whether `demands` has an entry for each load, in watts, from nothing up to its rating.
 pub spec fn are_within_ratings(demands: [Int], loads: [Load]) -> Bool {

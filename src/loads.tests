@@ -206,7 +206,7 @@ test "names that would look the same once they're printed are a repeat" {
 const catch_up_header = "Catch_Up_Percent, catch_up_minutes,{header}"
 
 fn catch_up_cells(text: Str) -> List<(Int, Int?)> {
-  parse(text).map(load => (load.percent_owed(), load.catch_up_minutes))
+  parse(text).map(load => (load.catch_up_percent_or_zero(), load.catch_up_minutes))
 }
 
 test "the catch-up cells may be blank" {
@@ -242,8 +242,8 @@ test "a catch-up column can't be given twice" {
 
 test "a minimum on time that's blank or missing is 0" {
   rows = "8,a,1,1,1,no\n0,b,1,1,1,no\n,c,1,1,1,no\n ,d,1,1,1,no\n"
-  expect parse(" Min_On_Minutes,{header}{rows}").map(load => load.minutes_to_run()) == [8, 0, 0, 0]
-  expect parse("{header}a,1,1,1,no\n").map(load => load.minutes_to_run()) == [0]
+  expect parse(" Min_On_Minutes,{header}{rows}").map(load => load.min_on_or_zero()) == [8, 0, 0, 0]
+  expect parse("{header}a,1,1,1,no\n").map(load => load.min_on_or_zero()) == [0]
 }
 
 test "a bad minimum on time is refused, even for a critical load" {

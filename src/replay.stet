@@ -292,7 +292,8 @@ fn update_backlogs(
 
   for i, edit backlog in backlogs {
     if decided.switches[i].is_off {
-      backlog.record(debt: demands[i] * decided.loads[i].percent_owed() / 100, made_up: 0)
+      percent = decided.loads[i].catch_up_percent_or_zero()
+      backlog.record(debt: demands[i] * percent / 100, made_up: 0)
     } else {
       backlog.record(debt: 0, made_up: catch_ups[i])
     }

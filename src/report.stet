@@ -14,7 +14,7 @@ pub fn event_line(event: Event, load: Load, minute: Int) -> Text {
       room = if event.allowed <= 0 { "has no room left" } else { "allows {allowed}" }
       note = if catch_up > 0 { " ({kilowatts(catch_up)} is catch-up)" } else { "" }
       mark = if cut_short_after is some(minutes_on) {
-        "; cut short: on {minutes_on} min (minimum {load.minutes_to_run()})"
+        "; cut short: on {minutes_on} min (minimum {load.min_on_or_zero()})"
       } else {
         ""
       }
@@ -105,7 +105,7 @@ fn catch_up_section(replay: Replay) -> Text {
 
   var totals: [Thousandths; 3] = [0, 0, 0]
   for i, load in replay.limiter.loads {
-    if load.is_critical or load.percent_owed() == 0 { continue }
+    if load.is_critical or load.catch_up_percent_or_zero() == 0 { continue }
     backlog = replay.backlogs[i]
     figures = [backlog.made_up, backlog.expired, backlog.owed].map(kilowatt_hours)
     for column, figure in figures { totals[column] += figure }

@@ -104,5 +104,5 @@ fn Limiter.can_shed(self, load: Size) -> Bool {
 fn Limiter.needs_time(self, load: Size) -> Bool {
   require load < @loads.size
 
-  @switches[load].since >= 0 and @now - @switches[load].since < @loads[load].minutes_to_run()
+  @switches[load].since >= 0 and @now - @switches[load].since < @loads[load].min_on_or_zero()
 }
