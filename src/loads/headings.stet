@@ -1,21 +1,20 @@
 // Which column each of a file's headings stands for.
 part of loads
 
-// The column that a heading stands for, unless it's an extra one.
-fn used_column(heading: Str) -> Text? {
+const optional_columns: [Str; 3] = ["catch_up_percent", "catch_up_minutes", "min_on_minutes"]
+
+// The keys of headings that were probably meant for one of those begin like this.
+const optional_starts: [Str; 3] = ["minon", "minimumon", "catchup"]
+
+type Column = used(name: Text) | near_miss | extra
+
+fn column_for(heading: Str) -> Column {
   key = heading_key(heading)
   for name in csv.column_names<Load>() {
-    if heading_key(name) == key { return name }
+    if heading_key(name) == key { return :used(name) }
   }
 
-  none
-}
-
-fn column_name(heading: Str) -> Text { used_column(heading) else heading.trim().lower_ascii() }
-
-fn begins_like_optional(heading: Str) -> Bool {
-  key = heading_key(heading)
-  ["minon", "minimumon", "catchup"].any(start => key.starts_with(start))
+  if optional_starts.any(start => key.starts_with(start)) { :near_miss } else { :extra }
 }
 
 // A heading without its case, spaces, hyphens, underscores or invisible characters.
@@ -31,20 +30,3 @@ fn heading_key(heading: Str) -> Text {
 
 // The keyboard's, the typographic, the no-break, the small and the full-width one.
 fn is_hyphen(c: Char) -> Bool { c is '-' | '\u{2010}' | '\u{2011}' | '\u{fe63}' | '\u{ff0d}' }
-
-// The reader refuses any heading that's repeated, which only matters for a column that's used. So
-// each of the others gets its position added, as in "Notes (column 6)". One that may have been
-// meant for an optional column is refused, since nothing else would show that it went unused.
-fn number_extra_columns(text: Str) -> Text {
-  var header = csv.reader(text, ','), changes = List<csv.Change>()
-  if not header.next() { return text }
-  for i, heading in header.row {
-    if used_column(heading) is not none { continue }
-    if begins_like_optional(heading) { fail Problem.mistyped_heading(heading) }
-    changes.push(:set(header.row_number, i, "{heading} (column {i + 1})"))
-  }
-
-  csv.with_changes(text, csv.Writer.for_programs(','), changes) catch csv.MissingRow(_) {
-    panic("the header was just read")
-  }
-}
