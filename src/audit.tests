@@ -1,8 +1,8 @@
 // Checks the spec's rules against nothing but the printed report, for generated buildings, and
 // works out each of its figures again from the sheds and restores that it lists.
-import server/scenarios { run_command }
+import server/scenarios
+import ./helpers { header, run_on }
 import ./loads { Kilowatts, Load, Minutes, Wait }
-import ./main
 import ./profile { Profiles }
 
 type Small = Int where 0 <= it <= 4
@@ -164,9 +164,17 @@ test "the printed report keeps separate overruns apart" with scenarios {
 }
 
 fn printed_report(building: [Load], limit: Int, seed: u64) -> Text {
+  options = "--limit {thousandths(limit)} --seed {seed} --hours 6 --every 1"
+  result = run_on(loads_file(building), options)
+  expect result.exit_code == 0
+  result.stdout
+}
+
+// The file that lists these loads. It only has the optional columns that they use.
+fn loads_file(building: [Load]) -> Text {
   has_cells = building.any(load => (load.catch_up_percent else load.catch_up_minutes) is not none)
   has_min_on = building.any(load => load.min_on is not none)
-  var file = "name,rating_kw,priority,min_off_minutes,critical", report = ""
+  var file: Text = header
   if has_cells { file.add(",catch_up_percent,catch_up_minutes") }
   if has_min_on { file.add(",min_on_minutes") }
   for load in building {
@@ -178,14 +186,7 @@ fn printed_report(building: [Load], limit: Int, seed: u64) -> Text {
     if has_min_on { file.add(",{cell(load.min_on)}") }
   }
 
-  scenarios.run(main.main, autostart: false, () => {
-    scenarios.write_file("in", file)
-    result = run_command("in --limit {thousandths(limit)} --seed {seed} --hours 6 --every 1")
-    expect result.exit_code == 0
-    report = result.stdout
-  })
-
-  report
+  file
 }
 
 fn cell(value: Int?) -> Text {

@@ -1,12 +1,10 @@
 // Whole reports for files that have the catch-up columns, as the owner gave them.
 import server/scenarios { CommandResult }
-import ./whole_reports { replay }
-
-const header = "name,rating_kw,priority,min_off_minutes,critical,catch_up_percent"
+import ./helpers { header, refusal, run_on }
 
 test "a charger makes up all that it deferred" with scenarios {
   file = """
-    {header}
+    {header},catch_up_percent
     Lights,100,9,0,yes,
     Charger,40,1,15,no,100
 
@@ -40,12 +38,12 @@ test "a charger makes up all that it deferred" with scenarios {
 
     """
 
-  expect replay(file, "--limit 102 --hours 3 --seed 76 --every 60") == CommandResult { stdout }
+  expect run_on(file, "--limit 102 --hours 3 --seed 76 --every 60") == CommandResult { stdout }
 }
 
 test "catch-up can cycle a load, and make the peak worse" with scenarios {
   file = """
-    {header},catch_up_minutes
+    {header},catch_up_percent,catch_up_minutes
     Lights,50.000,9,0,yes,,
     Charger,10.000,1,15,no,100,
 
@@ -85,12 +83,12 @@ test "catch-up can cycle a load, and make the peak worse" with scenarios {
 
     """
 
-  expect replay(file, "--limit 45.1 --hours 2 --seed 17 --every 60") == CommandResult { stdout }
+  expect run_on(file, "--limit 45.1 --hours 2 --seed 17 --every 60") == CommandResult { stdout }
 }
 
 test "a chiller settles once the rest has expired" with scenarios {
   file = """
-    {header},catch_up_minutes
+    {header},catch_up_percent,catch_up_minutes
     Lights,200.000,9,0,yes,,
     Chiller,30.000,2,20,no,60,30
 
@@ -124,12 +122,12 @@ test "a chiller settles once the rest has expired" with scenarios {
 
     """
 
-  expect replay(file, "--limit 132 --hours 3 --seed 1 --every 60") == CommandResult { stdout }
+  expect run_on(file, "--limit 132 --hours 3 --seed 1 --every 60") == CommandResult { stdout }
 }
 
 test "a shed quotes other loads' catch-up, and only loads that can owe get a row" with scenarios {
   file = """
-    {header},catch_up_minutes
+    {header},catch_up_percent,catch_up_minutes
     Lights,100.000,9,0,yes,100,30
     Pump,30.000,2,5,no,100,
     Fan,10.000,2,5,no,,
@@ -169,12 +167,12 @@ test "a shed quotes other loads' catch-up, and only loads that can owe get a row
 
     """
 
-  expect replay(file, "--limit 84 --hours 1 --seed 1 --every 60") == CommandResult { stdout }
+  expect run_on(file, "--limit 84 --hours 1 --seed 1 --every 60") == CommandResult { stdout }
 }
 
 test "loads that are never restored are behind for the whole period" with scenarios {
   file = """
-    {header},catch_up_minutes
+    {header},catch_up_percent,catch_up_minutes
     Lights,100.000,9,0,yes,,
     Heater,40.000,2,5,no,50,30
     Charger,40.000,1,5,no,100,
@@ -207,12 +205,12 @@ test "loads that are never restored are behind for the whole period" with scenar
 
     """
 
-  expect replay(file, "--limit 30 --hours 1 --seed 1 --every 60") == CommandResult { stdout }
+  expect run_on(file, "--limit 30 --hours 1 --seed 1 --every 60") == CommandResult { stdout }
 }
 
 test "with no sheddable load's percent above 0, the report has no catch-up" with scenarios {
   file = """
-    {header},catch_up_minutes
+    {header},catch_up_percent,catch_up_minutes
     Lights,100.000,9,0,yes,100,
     Charger,40.000,1,15,no,,60
     Pump,10.000,2,5,no,0,
@@ -239,7 +237,7 @@ test "with no sheddable load's percent above 0, the report has no catch-up" with
 
     """
 
-  expect replay(file, "--limit 98 --hours 1 --seed 1 --every 60") == CommandResult { stdout }
+  expect run_on(file, "--limit 98 --hours 1 --seed 1 --every 60") == CommandResult { stdout }
 }
 
 test "a bad catch-up cell is refused before anything is printed" with scenarios {
@@ -247,13 +245,13 @@ test "a bad catch-up cell is refused before anything is printed" with scenarios 
     ("\nCharger,40,1,15,no,101\n", "catch_up_percent: must be 0 to 100"),
     (",catch_up_minutes\nCharger,40,1,15,no,100,0\n", "catch_up_minutes: must be 1 to 10080"),
   )
-  expect replay(header + rest, "--limit 100")
-    == CommandResult { exit_code: 2, stderr: "demand-limiter: loads.csv: {message}, on line 2\n" }
+  expect run_on("{header},catch_up_percent{rest}", "--limit 100")
+    == refusal("loads.csv: {message}, on line 2")
 }
 
 test "a load can settle while it's off, when all that it owes has expired" with scenarios {
   file = """
-    {header},catch_up_minutes
+    {header},catch_up_percent,catch_up_minutes
     Lights,50.000,9,0,yes,,
     Relay,0.003,1,5,no,50,7
     Valve,0.003,1,5,no,50,7
@@ -290,5 +288,5 @@ test "a load can settle while it's off, when all that it owes has expired" with 
 
     """
 
-  expect replay(file, "--limit 20 --hours 2 --seed 7 --every 60") == CommandResult { stdout }
+  expect run_on(file, "--limit 20 --hours 2 --seed 7 --every 60") == CommandResult { stdout }
 }

@@ -1,8 +1,6 @@
 // What the whole command says of runs that are cut short, in the cases that the owner gave.
 import server/scenarios { CommandResult }
-import ./whole_reports { replay }
-
-const header = "name,rating_kw,priority,min_off_minutes,critical"
+import ./helpers { header, run_on }
 
 test "a run that's cut short is marked after any catch-up, and counted" with scenarios {
   file = """
@@ -54,7 +52,7 @@ test "a run that's cut short is marked after any catch-up, and counted" with sce
 
     """
 
-  expect replay(file, "--limit 72 --hours 1 --seed 18 --every 60") == CommandResult { stdout }
+  expect run_on(file, "--limit 72 --hours 1 --seed 18 --every 60") == CommandResult { stdout }
 }
 
 test "a load's first run isn't cut short, and nor is one that the period's end stops"
@@ -92,7 +90,7 @@ test "a load's first run isn't cut short, and nor is one that the period's end s
 
     """
 
-  expect replay(file, "--limit 66 --hours 3 --seed 1 --every 60") == CommandResult { stdout }
+  expect run_on(file, "--limit 66 --hours 3 --seed 1 --every 60") == CommandResult { stdout }
 }
 
 test "the depot's chiller has most of its runs cut short, or all of them" with scenarios {
@@ -106,7 +104,7 @@ test "the depot's chiller has most of its runs cut short, or all of them" with s
 
     """
 
-  report = replay(file, "--limit {limit} --hours 720 --every 43200").stdout
+  report = run_on(file, "--limit {limit} --hours 720 --every 43200").stdout
   expect report.count("; cut short: on ") == runs
   expect report.ends_with("\n\nLoad     Runs cut short\nChiller             {runs}\n")
 }
@@ -119,7 +117,7 @@ test "room is kept for the critical loads, even once they've passed the limit" w
 
     """
 
-  report = replay(file, "--limit 70 --hours 19 --every 1").stdout
+  report = run_on(file, "--limit 70 --hours 19 --every 1").stdout
   expect report.contains("  day 1 11:03 to day 1 15:56 (293 min), up to 79.982 kW\n")
   expect report.contains(
     "day 1 18:08  demand   41.867 kW (71.661 kW without the limiter)\n"
@@ -163,5 +161,5 @@ test "a run can be cut short with no room left in the window" with scenarios {
 
     """
 
-  expect replay(file, "--limit 49 --hours 1 --seed 7 --every 60") == CommandResult { stdout }
+  expect run_on(file, "--limit 49 --hours 1 --seed 7 --every 60") == CommandResult { stdout }
 }

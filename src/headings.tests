@@ -1,12 +1,6 @@
 // How the whole command reads a file's headings, in the cases that the owner gave.
 import server/scenarios { CommandResult }
-import ./whole_reports { replay }
-
-const header = "name,rating_kw,priority,min_off_minutes,critical"
-
-fn refusal(message: Str) -> CommandResult {
-  CommandResult { exit_code: 2, stderr: "demand-limiter: loads.csv: {message}\n" }
-}
+import ./helpers { header, refusal, run_on }
 
 test "a setting is used however its heading is spaced" with scenarios {
   min_on = each("\u{200b}min_on_minutes\u{a0}", "min on minutes", "min_on_minutes\u{a0}")
@@ -43,7 +37,7 @@ test "a setting is used however its heading is spaced" with scenarios {
 
     """
 
-  expect replay(file, "--limit 85 --hours 1 --seed 9 --every 60") == CommandResult { stdout }
+  expect run_on(file, "--limit 85 --hours 1 --seed 9 --every 60") == CommandResult { stdout }
 }
 
 test "a heading that only begins like an optional one is refused, and quoted" with scenarios {
@@ -55,15 +49,16 @@ test "a heading that only begins like an optional one is refused, and quoted" wi
     (" Min\u{a0}on\u{200b} ", " Min\u{a0}on\u{200b} "),
     ("\"min\u{200f} on\n\u{1b}[2J \"\"a\\b\"\"\"", "min on\u{fffd}\u{fffd}[2J \"a\\b\""),
   )
-  expect replay("{header},{typed}\nChiller,90,2,20,no,10\n", "--limit 100") == refusal(
-    "the heading \"{quoted}\" is too close to an optional one to be ignored: "
+  expect run_on("{header},{typed}\nChiller,90,2,20,no,10\n", "--limit 100") == refusal(
+    "loads.csv: the heading \"{quoted}\" is too close to an optional one to be ignored: "
       + "those are catch_up_percent, catch_up_minutes and min_on_minutes"
   )
 }
 
 test "two spellings of one heading are a repeat" with scenarios {
   file = "{header},min_on_minutes,min on minutes\nChiller,90,2,20,no,10,5\n"
-  expect replay(file, "--limit 100") == refusal("two columns have the same name, on line 1")
+  expect run_on(file, "--limit 100")
+    == refusal("loads.csv: two columns have the same name, on line 1")
 }
 
 test "a spreadsheet's export is replayed, with its names made safe to print" with scenarios {
@@ -89,18 +84,18 @@ test "a spreadsheet's export is replayed, with its names made safe to print" wit
 
     """
 
-  expect replay(file, "--limit 57 --hours 1 --seed 3 --every 60") == CommandResult { stdout }
+  expect run_on(file, "--limit 57 --hours 1 --seed 3 --every 60") == CommandResult { stdout }
 }
 
 test "a missing column is named, with the headings that went unused" with scenarios {
   heading = each("Rating (kW)", " RATING (KW)")
   file = "name,{heading},priority,min_off_minutes,critical\nPump,10,1,5,no\n"
-  expect replay(file, "--limit 100") == refusal(
-    "rating_kw: there's no column with this name (no field matches 'rating (kw) (column 2)'), "
-      + "on line 2"
+  expect run_on(file, "--limit 100") == refusal(
+    "loads.csv: rating_kw: there's no column with this name "
+      + "(no field matches 'rating (kw) (column 2)'), on line 2"
   )
 }
 
 test "a file with only headings is refused" with scenarios {
-  expect replay("{header}\n", "--limit 100") == refusal("there are no loads")
+  expect run_on("{header}\n", "--limit 100") == refusal("loads.csv: there are no loads")
 }

@@ -1,4 +1,6 @@
-const header = "name,rating_kw,priority,min_off_minutes,critical\n"
+import ./helpers
+
+const header = "{helpers.header}\n"
 
 fn complaint(text: Str) -> Text {
   _ = parse(text) catch e { return "{e}" }

@@ -1,79 +1,59 @@
 // These tests run the real main on a simulated machine.
 import tasks
-import server/scenarios { CommandResult, run_command, start_command }
+import server/scenarios { run_command, start_command }
+import ./helpers { header, refusal, run_on, with_loads }
 
 const office: [u8] = embed "../examples/office.csv"
 const depot: [u8] = embed "../examples/depot.csv"
 
-// Runs a test's commands on a machine that has the example's loads in office.csv.
-fn with_tool(scene: fn()) {
-  scenarios.run(main, autostart: false, files: [("empty.csv", "")], () => {
-    scenarios.write_file("office.csv", office)
-    scene()
-  })
-}
-
-fn refusal(message: Str) -> CommandResult {
-  CommandResult { exit_code: 2, stderr: "demand-limiter: {message}\n" }
-}
-
 test "the timeline has the switches among the readings, and ends with a reading" with scenarios {
-  with_tool(() => {
-    result = run_command("office.csv --limit 400 --hours 1 --every 45")
-    expect result.exit_code == 0
-    expect result.stdout.lines().first_items(4) == [
-      "day 1 00:32  shed     Car chargers east: drawing 402.737 kW, but the window allows 397.945 kW",
-      "day 1 00:45  demand   377.300 kW (403.177 kW without the limiter)",
-      "day 1 00:53  restore  Car chargers east: off 21 min (minimum 15), and 399.879 kW fits in 400.000 kW",
-      "day 1 01:00  demand   384.465 kW (400.495 kW without the limiter)",
-    ]
-  })
+  result = run_on(office, "--limit 400 --hours 1 --every 45")
+  expect result.exit_code == 0
+  expect result.stdout.lines().first_items(4) == [
+    "day 1 00:32  shed     Car chargers east: drawing 402.737 kW, but the window allows 397.945 kW",
+    "day 1 00:45  demand   377.300 kW (403.177 kW without the limiter)",
+    "day 1 00:53  restore  Car chargers east: off 21 min (minimum 15), and 399.879 kW fits in 400.000 kW",
+    "day 1 01:00  demand   384.465 kW (400.495 kW without the limiter)",
+  ]
 }
 
 test "the second example's vans get charged" with scenarios {
-  with_tool(() => {
-    scenarios.write_file("depot.csv", depot)
-    lines = run_command("depot.csv --limit 150 --hours 2 --seed 7 --every 60").stdout.lines()
-    expect lines.has(
-      "day 1 01:30  settled  Van chargers: behind 79 min, made up 12.960 kWh, expired 0.000 kWh"
-    )
-    expect lines.last_items(4) == [
-      "Load          Longest behind  Made up kWh  Expired kWh  Still owed kWh",
-      "Chiller                    0        0.000        0.000           0.000",
-      "Van chargers              79       12.960        0.000           0.000",
-      "Total                              12.960        0.000           0.000",
-    ]
-  })
+  lines = run_on(depot, "--limit 150 --hours 2 --seed 7 --every 60").stdout.lines()
+  expect lines.has(
+    "day 1 01:30  settled  Van chargers: behind 79 min, made up 12.960 kWh, expired 0.000 kWh"
+  )
+  expect lines.last_items(4) == [
+    "Load          Longest behind  Made up kWh  Expired kWh  Still owed kWh",
+    "Chiller                    0        0.000        0.000           0.000",
+    "Van chargers              79       12.960        0.000           0.000",
+    "Total                              12.960        0.000           0.000",
+  ]
 }
 
 test "a large load can wait forever among small equals, but not above them" with scenarios {
   (priority, figures) = each((1, "1      1        43199"), (2, "2      0            0"))
-  var file = "name,rating_kw,priority,min_off_minutes,critical\nBus charger,100,{priority},15,no\n"
+  var file = "{header}\nBus charger,100,{priority},15,no\n"
   for i in 1..=8 { file.add("Charger {i},22,1,15,no\n") }
-  with_tool(() => {
-    scenarios.write_file("buses.csv", file)
-    expect run_command("buses.csv --limit 100 --hours 720 --every 43200").stdout
-      .contains("\nBus charger         {figures}  ")
-  })
+  expect run_on(file, "--limit 100 --hours 720 --every 43200").stdout
+    .contains("\nBus charger         {figures}  ")
 }
 
 test "the seed decides the replay" with scenarios {
-  with_tool(() => {
-    first = run_command("office.csv --limit 400 --hours 2 --seed 7")
-    expect run_command("office.csv --limit 400 --hours 2 --seed 7") == first
-    expect run_command("office.csv --limit 400 --hours 2 --seed 8") != first
-  })
+  first = run_on(office, "--limit 400 --hours 2 --seed 7")
+  expect run_on(office, "--limit 400 --hours 2 --seed 7") == first
+  expect run_on(office, "--limit 400 --hours 2 --seed 8") != first
 }
 
 test "a bad option or file is refused before anything is printed" with scenarios {
-  with_tool(() => {
-    expect run_command("office.csv") == refusal("--limit is needed (see --help)")
-    expect run_command("office.csv --limit 0")
-      == refusal("--limit: must be above 0 and at most 1,000,000 kW (see --help)")
-    expect run_command("office.csv --limit 1 --hours 0")
-      == refusal("--hours must be 1 to 1000000 (see --help)")
-    expect run_command("office.csv --limit 1 --every 0")
-      == refusal("--every: must be at least 1 (see --help)")
+  expect run_on(office, "") == refusal("--limit is needed (see --help)")
+  expect run_on(office, "--limit 0")
+    == refusal("--limit: must be above 0 and at most 1,000,000 kW (see --help)")
+  expect run_on(office, "--limit 1 --hours 0")
+    == refusal("--hours must be 1 to 1000000 (see --help)")
+  expect run_on(office, "--limit 1 --every 0")
+    == refusal("--every: must be at least 1 (see --help)")
+  with_loads(office, () => {
+    scenarios.write_file("empty.csv", "")
     expect run_command("x --limit 1") == refusal("x: no such file or folder")
     expect run_command("empty.csv --limit 1") == refusal("empty.csv: there are no loads")
   })
@@ -81,12 +61,9 @@ test "a bad option or file is refused before anything is printed" with scenarios
 
 test "a row that's pasted twice is refused, even if its name only looks the same" with scenarios {
   (first, second) = each(("Pump", "Pump\u{200b}"), ("Pump 1", "pump\u{a0}1"))
-  file = "name,rating_kw,priority,min_off_minutes,critical\n{first},10,1,5,no\n{second},10,1,5,no\n"
-  with_tool(() => {
-    scenarios.write_file("twice.csv", file)
-    expect run_command("twice.csv --limit 100")
-      == refusal("twice.csv: name: an earlier load has the same name, on line 3")
-  })
+  file = "{header}\n{first},10,1,5,no\n{second},10,1,5,no\n"
+  expect run_on(file, "--limit 100")
+    == refusal("loads.csv: name: an earlier load has the same name, on line 3")
 }
 
 const printable: List<Text> = [" ", "é", "א"]
@@ -110,23 +87,19 @@ const oddities: List<Text> = printable + [
 test "each load has one name of its own, in both the timeline and the summary" with scenarios {
   (first, second) = (oddities[each(0..oddities.size)], oddities[each(0..oddities.size)])
   are_spaces = [first, second].all(odd => odd is " " | "\t" | "\n" | "\u{85}" | "\u{2028}")
-  file = "name,rating_kw,priority,min_off_minutes,critical\n"
-    + "\"<{first}>\",100,1,0,no\n\"<{second}>\",100,2,0,no\n"
-  with_tool(() => {
-    scenarios.write_file("odd.csv", file)
-    result = run_command("odd.csv --limit 1 --hours 1")
-    if result.stderr.contains("an earlier load has the same name") {
-      // Two names that can be told apart both in the file and in print are never refused.
-      expect first == second or are_spaces or not (printable.has(first) or printable.has(second))
-      return
-    }
+  file = "{header}\n\"<{first}>\",100,1,0,no\n\"<{second}>\",100,2,0,no\n"
+  result = run_on(file, "--limit 1 --hours 1")
+  if result.stderr.contains("an earlier load has the same name") {
+    // Two names that can be told apart both in the file and in print are never refused.
+    expect first == second or are_spaces or not (printable.has(first) or printable.has(second))
+    return
+  }
 
-    expect not are_spaces
+  expect not are_spaces
 
-    // Each load is shed once, and then has a row.
-    names = result.stdout.split('<').list()[1..].map(rest => rest.cut('>').0)
-    expect names.size == 4 and names[..2] == names[2..] and names[0] != names[1]
-  })
+  // Each load is shed once, and then has a row.
+  names = result.stdout.split('<').list()[1..].map(rest => rest.cut('>').0)
+  expect names.size == 4 and names[..2] == names[2..] and names[0] != names[1]
 }
 
 // Changes one byte of a valid input, or truncates the input there.
@@ -142,8 +115,8 @@ test "a damaged file is refused or replayed, with no panic or hang" (position: u
 }
 
 test "a reader that goes away ends the tool with 141" with scenarios {
-  with_tool(() => {
-    process = start_command("office.csv --limit 400")
+  with_loads(office, () => {
+    process = start_command("loads.csv --limit 400")
     process.close_output()
     expect process.wait_for_exit(1m) == 141
   })

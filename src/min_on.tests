@@ -1,8 +1,6 @@
 // Whole reports for files that have a minimum on time, as the owner gave them.
 import server/scenarios { CommandResult }
-import ./whole_reports { replay }
-
-const header = "name,rating_kw,priority,min_off_minutes,critical"
+import ./helpers { header, refusal, run_on }
 
 test "a chiller runs for its minimum on time, with its catch-up" with scenarios {
   file = """
@@ -38,7 +36,7 @@ test "a chiller runs for its minimum on time, with its catch-up" with scenarios 
 
     """
 
-  expect replay(file, "--limit 85 --hours 1 --seed 9 --every 60") == CommandResult { stdout }
+  expect run_on(file, "--limit 85 --hours 1 --seed 9 --every 60") == CommandResult { stdout }
 }
 
 test "loads of equal priority each have their own time" with scenarios {
@@ -81,7 +79,7 @@ test "loads of equal priority each have their own time" with scenarios {
 
     """
 
-  expect replay(file, "--limit 104 --hours 1 --seed 11 --every 60") == CommandResult { stdout }
+  expect run_on(file, "--limit 104 --hours 1 --seed 11 --every 60") == CommandResult { stdout }
 }
 
 test "a load that has had its time is shed in a spared one's place" with scenarios {
@@ -117,7 +115,7 @@ test "a load that has had its time is shed in a spared one's place" with scenari
 
     """
 
-  expect replay(file, "--limit 66 --hours 2 --seed 12 --every 60") == CommandResult { stdout }
+  expect run_on(file, "--limit 66 --hours 2 --seed 12 --every 60") == CommandResult { stdout }
 }
 
 test "a less important load is shed, and the chiller is spared" with scenarios {
@@ -160,7 +158,7 @@ test "a less important load is shed, and the chiller is spared" with scenarios {
 
     """
 
-  expect replay(file, "--limit 82 --hours 1 --seed 17 --every 60") == CommandResult { stdout }
+  expect run_on(file, "--limit 82 --hours 1 --seed 17 --every 60") == CommandResult { stdout }
 }
 
 test "a load that was never restored is shed at once" with scenarios {
@@ -189,7 +187,7 @@ test "a load that was never restored is shed at once" with scenarios {
 
     """
 
-  expect replay(file, "--limit 45 --hours 1 --seed 1 --every 60") == CommandResult { stdout }
+  expect run_on(file, "--limit 45 --hours 1 --seed 1 --every 60") == CommandResult { stdout }
 }
 
 test "a bad minimum on time is refused before anything is printed" with scenarios {
@@ -197,7 +195,6 @@ test "a bad minimum on time is refused before anything is printed" with scenario
     ("Chiller,90,2,20,no,-1", "can't be negative"),
     ("Lights,90,9,0,yes,2.5", "must be a whole number"),
   )
-  stderr = "demand-limiter: loads.csv: min_on_minutes: {message}, on line 2\n"
-  expect replay("{header},min_on_minutes\n{row}\n", "--limit 100")
-    == CommandResult { exit_code: 2, stderr }
+  expect run_on("{header},min_on_minutes\n{row}\n", "--limit 100")
+    == refusal("loads.csv: min_on_minutes: {message}, on line 2")
 }

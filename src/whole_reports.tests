@@ -1,18 +1,6 @@
-// Whole reports for files that have no optional columns, and the way that tests run the real main.
-import server/scenarios { CommandResult, run_command }
-import ./main
-
-pub fn replay(file: Str, options: Str) -> CommandResult {
-  var result = CommandResult {}
-  scenarios.run(main.main, autostart: false, () => {
-    scenarios.write_file("loads.csv", file)
-    result = run_command("loads.csv {options}")
-  })
-
-  result
-}
-
-const header = "name,rating_kw,priority,min_off_minutes,critical"
+// Whole reports for files that have no optional columns.
+import server/scenarios { CommandResult }
+import ./helpers { header, run_on }
 
 test "critical loads alone can go over the limit, and each interval is listed" with scenarios {
   file = """
@@ -44,7 +32,7 @@ test "critical loads alone can go over the limit, and each interval is listed" w
 
     """
 
-  expect replay(file, "--limit 72 --every 500") == CommandResult { stdout }
+  expect run_on(file, "--limit 72 --every 500") == CommandResult { stdout }
 }
 
 test "equals take turns, and a priority can be negative" with scenarios {
@@ -84,7 +72,7 @@ test "equals take turns, and a priority can be negative" with scenarios {
 
     """
 
-  expect replay(file, "--limit 61 --hours 1 --seed 3") == CommandResult { stdout }
+  expect run_on(file, "--limit 61 --hours 1 --seed 3") == CommandResult { stdout }
 }
 
 test "a load is restored between two intervals over the limit" with scenarios {
@@ -121,5 +109,5 @@ test "a load is restored between two intervals over the limit" with scenarios {
 
     """
 
-  expect replay(file, "--limit 50 --hours 6 --seed 1 --every 120") == CommandResult { stdout }
+  expect run_on(file, "--limit 50 --hours 6 --seed 1 --every 120") == CommandResult { stdout }
 }
