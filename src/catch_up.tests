@@ -1,4 +1,4 @@
-// Whole reports for files that have the catch-up columns, as the owner gave them.
+// What the whole command says of loads that make up their deferred energy.
 import server/scenarios { CommandResult }
 import ./helpers { header, refusal, run_on }
 

@@ -1,4 +1,4 @@
-// What the whole command says of runs that are cut short, in the cases that the owner gave.
+// What the whole command says of runs that are cut short.
 import server/scenarios { CommandResult }
 import ./helpers { header, run_on }
 

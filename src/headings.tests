@@ -1,4 +1,4 @@
-// How the whole command reads a file's headings, in the cases that the owner gave.
+// How the whole command reads a file's headings.
 import server/scenarios { CommandResult }
 import ./helpers { header, refusal, run_on }
 
@@ -11,33 +11,17 @@ test "a setting is used however its heading is spaced" with scenarios {
 
     """
 
-  stdout = """
-    day 1 00:13  shed     Chiller: drawing 85.865 kW, but the window allows 83.872 kW
-    day 1 00:25  restore  Chiller: off 12 min (minimum 10), and 84.798 kW fits in 85.000 kW
-    day 1 00:33  shed     Chiller: drawing 98.846 kW, but the window allows 37.405 kW (14.780 kW is catch-up)
-    day 1 00:48  restore  Chiller: off 15 min (minimum 10), and 84.976 kW fits in 85.000 kW
-    day 1 00:56  shed     Chiller: drawing 99.041 kW, but the window allows 36.269 kW (15.877 kW is catch-up)
-    day 1 01:00  demand   70.283 kW (84.046 kW without the limiter)
-
-    Limit                     85.000 kW
-    Peak without the limiter  85.866 kW  at day 1 00:20
-    Peak with the limiter     79.639 kW  at day 1 00:15
-    Peak avoided               6.227 kW
-
-    The rolling demand never went over the limit.
-
-    Load     Priority  Sheds  Minutes off  Served kWh  Deferred kWh
-    Lights   critical      0            0      39.464         0.000
-    Chiller         2      3           31      22.003        23.443
-    Total                                      61.467        23.443
-
-    Load     Longest behind  Made up kWh  Expired kWh  Still owed kWh
-    Chiller              47        3.497        0.000          19.946
-    Total                          3.497        0.000          19.946
+  // The first test in min_on.tests has this file's report in full.
+  plain = """
+    {header},catch_up_percent,catch_up_minutes,min_on_minutes
+    Lights,50.000,9,0,yes,,,
+    Chiller,60.000,2,10,no,100,,8
 
     """
 
-  expect run_on(file, "--limit 85 --hours 1 --seed 9 --every 60") == CommandResult { stdout }
+  options = "--limit 85 --hours 1 --seed 9 --every 60"
+  expect run_on(file, options) == run_on(plain, options)
+  expect run_on(file, options) != run_on(plain.replace(",,8", ",,"), options)
 }
 
 test "a heading that only begins like an optional one is refused, and quoted" with scenarios {

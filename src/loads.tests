@@ -67,12 +67,6 @@ test "extra columns change neither the loads nor a complaint" (extras: List<Extr
   expect complaint(sheet(extras, "high")) == "priority: must be a whole number, on line {line}"
 }
 
-test "a column that's used can't be given twice" {
-  heading = each("name", "Rating_kW", " priority", "min_off_minutes", "critical")
-  expect complaint("{heading},{header}1,a,1,1,1,no\n")
-    == "two columns have the same name, on line 1"
-}
-
 const spaces: List<Text> = [" ", "\t", "\n", "\u{a0}", "\u{2009}", "\u{202f}", "\u{3000}"]
 const joiners: List<Text> = ["-", "\u{2010}", "\u{2011}", "\u{fe63}", "\u{ff0d}", "_"]
 
@@ -122,6 +116,21 @@ test "every setting is used, however its heading is typed" (strokes: [Stroke; 3]
       min_on: 8,
     },
   ]
+}
+
+test "a column can't be given twice in a file that's otherwise valid" {
+  (headings, cells) = each(
+    ("name", "1"),
+    ("Rating_kW", "1"),
+    (" priority", "1"),
+    ("min_off_minutes", "1"),
+    ("critical", "1"),
+    ("catch_up_percent,Catch_Up_Percent, catch_up_minutes", "1,1,1"),
+    (" CATCH_UP_MINUTES,Catch_Up_Percent, catch_up_minutes", "1,1,1"),
+    ("min_on_minutes, MIN_ON_MINUTES", "1,1"),
+  )
+  expect complaint("{headings},{header}{cells},a,1,1,1,no\n")
+    == "two columns have the same name, on line 1"
 }
 
 test "a column can't be given twice, however it's typed" (first: [Stroke; 3], second: [Stroke; 3]) {
@@ -236,12 +245,6 @@ test "a bad catch-up cell is refused, even for a critical load" {
   expect complaint("{catch_up_header}{cells},a,1,1,1,{critical}\n") == "{message}, on line 2"
 }
 
-test "a catch-up column can't be given twice" {
-  heading = each("catch_up_percent", " CATCH_UP_MINUTES")
-  expect complaint("{heading},{catch_up_header}1,1,1,a,1,1,1,no\n")
-    == "two columns have the same name, on line 1"
-}
-
 test "a minimum on time that's blank or missing is 0" {
   rows = "8,a,1,1,1,no\n0,b,1,1,1,no\n,c,1,1,1,no\n ,d,1,1,1,no\n"
   expect parse(" Min_On_Minutes,{header}{rows}").map(load => load.min_on_or_zero()) == [8, 0, 0, 0]
@@ -257,11 +260,6 @@ test "a bad minimum on time is refused, even for a critical load" {
   critical = each("yes", "no")
   expect complaint("min_on_minutes,{header}{cell},a,1,1,1,{critical}\n")
     == "min_on_minutes: {message}, on line 2"
-}
-
-test "the minimum on time can't be given twice" {
-  expect complaint("min_on_minutes, MIN_ON_MINUTES,{header}1,1,a,1,1,1,no\n")
-    == "two columns have the same name, on line 1"
 }
 
 test "a load is never assumed to be sheddable" {

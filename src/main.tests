@@ -1,4 +1,4 @@
-// These tests run the real main on a simulated machine.
+// The command's options, its refusals, and the names that it prints.
 import tasks
 import server/scenarios { run_command, start_command }
 import ./helpers { header, refusal, run_on, with_loads }

@@ -1,4 +1,4 @@
-// Whole reports for files that have a minimum on time, as the owner gave them.
+// What the whole command says of loads that are spared for a minimum on time.
 import server/scenarios { CommandResult }
 import ./helpers { header, refusal, run_on }
 

@@ -50,7 +50,7 @@ test "an overrun lasts until the overload has left the window" {
   expect replay.overruns.intervals == [Overrun { start: 5, end: 19, highest: 200 }]
 }
 
-test "the limiter never raises the peak" (minutes: List<(u8, u8)>) {
+test "without catch-up, the limiter never raises the peak" (minutes: List<(u8, u8)>) {
   var replay = building()
   for (lifts, charger) in minutes { replay.run(3, [Int(lifts), Int(charger)]) }
   expect replay.peak.demand <= replay.unlimited_peak.demand

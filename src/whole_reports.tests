@@ -1,4 +1,4 @@
-// Whole reports for files that have no optional columns.
+// What the whole command says of loads that have neither catch-up nor a minimum on time.
 import server/scenarios { CommandResult }
 import ./helpers { header, run_on }
 
