@@ -18,16 +18,27 @@ pub fn printed_report(building: [Load], limit: Int, seed: u64) -> Text {
 data Audit {
   building: List<Load>,
   limit: Int,
-  shed_at: List<Int?> = List.filled(5, none),
-  restored_at: List<Int?> = List.filled(5, none),
-  spared_until: List<Int> = List.filled(5, 0),
+  shed_at: List<Int?>,
+  restored_at: List<Int?>,
+  accounts: List<Account>,
+  ledgers: List<Ledger>,
+  catch_ups: List<Int>,      // What each load asks for on top, in this minute.
   began_over: Bool = false,  // Whether this minute began with a draw over the allowance.
-  accounts: List<Account> = List.filled(5, Account {}),
   draws: List<Int> = [],
   unlimited_draws: List<Int> = [],
   critical_peak: Int = 0,
-  catch_ups: List<Int> = List.filled(5, 0),  // What each load asks for on top, in this minute.
-  ledgers: List<Ledger> = List.filled(5, Ledger {}),
+}
+
+fn Audit.new(building: [Load], limit: Int) -> Audit {
+  Audit {
+    building,
+    limit,
+    shed_at: List.filled(building.size, none),
+    restored_at: List.filled(building.size, none),
+    accounts: List.filled(building.size, Account {}),
+    ledgers: List.filled(building.size, Ledger {}),
+    catch_ups: List.filled(building.size, 0),
+  }
 }
 
 data Account {
@@ -44,24 +55,31 @@ data Spell { minutes: Int = 0, made_up: Int = 0, expired: Int = 0 }
 
 pub fn audit(building: [Load], limit: Int, seed: u64, report: Str) {
   profiles = Profiles.new(building, seed)
-  var audit = Audit { building, limit }
+  var audit = Audit.new(building, limit)
   lines = report.lines().map(line => line.words().list().join(" "))
   end = lines.find("") else panic("a blank line ends the timeline")
   var at = 0
   while at < end {
     demands = profiles.demands(audit.draws.size)
     audit.begin_minute(demands)
-    while lines[at].contains(" shed ") or lines[at].contains(" restore ") {
-      audit.switch(lines[at], demands)
+    loop {
+      match lines[at].words().list() {
+        [_, _, _, "shed", name, ..] => audit.shed(position(name), lines[at], demands)
+        [_, _, _, "restore", name, ..] => audit.restore(position(name), lines[at], demands)
+        else => break
+      }
+
       at += 1
     }
 
+    audit.check_sparing(demands)
     for line in audit.settle(demands) {
       expect lines[at] == line
       at += 1
     }
 
-    audit.reading(lines[at], demands)
+    audit.account(demands)
+    audit.reading(lines[at])
     at += 1
   }
 
@@ -123,57 +141,55 @@ fn Audit.settle(edit self, demands: [Int]) -> List<Text> {
   lines
 }
 
-fn Audit.switch(edit self, line: Str, demands: [Int]) {
-  [_, _, _, kind, subject, ..] = line.words().list() else panic("a timeline line is longer")
-  i = number(subject.trim_suffix(":"))
+fn Audit.shed(edit self, i: Int, line: Str, demands: [Int]) {
   (load, now) = (@building[i], @draws.size)
-  if kind == "shed" {
-    expect @shed_at[i] is none and not load.is_critical
-    for j, other in @building {
-      expect other.is_critical or other.priority >= load.priority or @shed_at[j] is not none
-    }
-
-    var mark = ""
-    if @restored_at[i] is some(start) and now < @spared_until[i] {
-      expect @draw(demands) > @ceiling()
-      expect @next_in_line().all(j => now < @spared_until[j])
-      mark = "; cut short: on {now - start} min (minimum {load.min_on else 0})"
-      @accounts[i].runs_cut_short += 1
-    }
-
-    allowed = @allowance()
-    reason = if allowed > 0 { "allows {kilowatts(allowed)}" } else { "has no room left" }
-    catch_up = @draw(demands) - @total_of_running(demands)
-    note = if catch_up > 0 { " ({kilowatts(catch_up)} is catch-up)" } else { "" }
-    expect @draw(demands) > allowed
-    expect line
-      == "{clock(now)} shed {i}: drawing {kilowatts(@draw(demands))}, but the window {reason}{note}"
-        + mark
-    @shed_at[i] = now
-    @accounts[i].sheds += 1
-  } else {
-    minutes_off = now - (@shed_at[i] else panic("only a load that's off is restored"))
-    expect minutes_off >= load.min_off and not @began_over
-    @shed_at[i] = none
-    @restored_at[i] = now
-    @spared_until[i] = now + (load.min_on else 0)
-
-    allowed = min(@allowance(), @limit)
-    expect @draw(demands) <= allowed
-    expect line
-      == "{clock(now)} restore {i}: off {minutes_off} min (minimum {load.min_off}), "
-        + "and {kilowatts(@draw(demands))} fits in {kilowatts(allowed)}"
+  expect @shed_at[i] is none and not load.is_critical
+  for j, other in @building {
+    expect other.is_critical or other.priority >= load.priority or @shed_at[j] is not none
   }
+
+  var mark = ""
+  if @restored_at[i] is some(start) and @needs_time(i) {
+    expect @draw(demands) > @ceiling()
+    expect @next_in_line().all(j => @needs_time(j))
+    mark = "; cut short: on {now - start} min (minimum {load.min_on else 0})"
+    @accounts[i].runs_cut_short += 1
+  }
+
+  allowed = @allowance()
+  reason = if allowed > 0 { "allows {kilowatts(allowed)}" } else { "has no room left" }
+  catch_up = @draw(demands) - @total_of_running(demands)
+  note = if catch_up > 0 { " ({kilowatts(catch_up)} is catch-up)" } else { "" }
+  expect @draw(demands) > allowed
+  expect line
+    == "{clock(now)} shed {i}: drawing {kilowatts(@draw(demands))}, but the window {reason}{note}"
+      + mark
+  @shed_at[i] = now
+  @accounts[i].sheds += 1
 }
 
-fn Audit.reading(edit self, line: Str, demands: [Int]) {
-  // The draw is only left over the allowance if all that could be shed next are spared.
-  if @draw(demands) > @allowance() {
-    for i in @next_in_line() {
-      expect @draws.size < @spared_until[i] and @draw(demands) <= @ceiling()
-    }
-  }
+fn Audit.restore(edit self, i: Int, line: Str, demands: [Int]) {
+  (load, now) = (@building[i], @draws.size)
+  minutes_off = now - (@shed_at[i] else panic("only a load that's off is restored"))
+  expect minutes_off >= load.min_off and not @began_over
+  @shed_at[i] = none
+  @restored_at[i] = now
 
+  allowed = min(@allowance(), @limit)
+  expect @draw(demands) <= allowed
+  expect line
+    == "{clock(now)} restore {i}: off {minutes_off} min (minimum {load.min_off}), "
+      + "and {kilowatts(@draw(demands))} fits in {kilowatts(allowed)}"
+}
+
+// The draw is only left over the allowance if all that could be shed next are spared.
+fn Audit.check_sparing(self, demands: [Int]) {
+  if @draw(demands) <= @allowance() { return }
+  for i in @next_in_line() { expect @needs_time(i) and @draw(demands) <= @ceiling() }
+}
+
+// Adds the minute to each load's account and to the building's draws, which ends it.
+fn Audit.account(edit self, demands: [Int]) {
   var critical = 0
   for i, edit account in @accounts {
     if @building[i].is_critical { critical += demands[i] }
@@ -188,6 +204,10 @@ fn Audit.reading(edit self, line: Str, demands: [Int]) {
   @critical_peak = max(@critical_peak, critical)
   @draws.push(@draw(demands))
   @unlimited_draws.push(demands.sum())
+}
+
+// Checks the line that gives the rolling demand at the end of a minute.
+fn Audit.reading(self, line: Str) {
   (demand, unlimited) = (average(@draws), average(@unlimited_draws))
   warning = if demand > @limit { " OVER THE LIMIT" } else { "" }
   expect line
@@ -199,9 +219,14 @@ fn Audit.reading(edit self, line: Str, demands: [Int]) {
   }
 }
 
+// Whether a load was restored less than its minimum on time ago.
+fn Audit.needs_time(self, i: Int) -> Bool {
+  @restored_at[i] is some(start) and @draws.size < start + (@building[i].min_on else 0)
+}
+
 // The running sheddable loads of the lowest priority.
 fn Audit.next_in_line(self) -> List<Int> {
-  all: List<Int> = [0, 1, 2, 3, 4]
+  all = List.filled_by(@building.size, i => i)
   running = all.filter(i => not @building[i].is_critical and @shed_at[i] is none)
   running.filter(i => running.all(j => @building[i].priority <= @building[j].priority))
 }
@@ -327,7 +352,8 @@ fn kilowatts(watts: Int) -> Text { "{thousandths(watts)} kW" }
 
 fn watt_hours(watt_minutes: Int) -> Int { (watt_minutes + 30) / 60 }
 
-fn number(digits: Str) -> Int { digits.to_int() else panic("that's a number") }
+// Each audited load is named by its position, which a line of the timeline gives as in "3:".
+fn position(name: Str) -> Int { name.trim_suffix(":").to_int() else panic("that's a number") }
 
 fn thousandths(count: Int) -> Text {
   "{if count < 0 { "-" } else { "" }}{count.abs() / 1000}.{(count.abs() % 1000).zero_pad(3)}"
