@@ -5,10 +5,17 @@ import ../loads { Load }
 import ../profile { Profiles }
 import ./buildings { loads_file }
 
-const minutes = 360
+const hours = 6
+
+// Runs the command on a building, audits its report, and returns it. The limit is in watts.
+pub fn audited_report(building: [Load], limit: Int, seed: u64) -> Text {
+  report = printed_report(building, limit, seed)
+  audit(building, limit, seed, report)
+  report
+}
 
 pub fn printed_report(building: [Load], limit: Int, seed: u64) -> Text {
-  options = "--limit {thousandths(limit)} --seed {seed} --hours 6 --every 1"
+  options = "--limit {thousandths(limit)} --seed {seed} --hours {hours} --every 1"
   result = run_on(loads_file(building), options)
   expect result.exit_code == 0
   result.stdout
@@ -53,7 +60,7 @@ data Account {
 data Ledger { left: List<Int> = [], spells: List<Spell> = [] }
 data Spell { minutes: Int = 0, made_up: Int = 0, expired: Int = 0 }
 
-pub fn audit(building: [Load], limit: Int, seed: u64, report: Str) {
+fn audit(building: [Load], limit: Int, seed: u64, report: Str) {
   profiles = Profiles.new(building, seed)
   var audit = Audit.new(building, limit)
   lines = report.lines().map(line => line.words().list().join(" "))
@@ -83,7 +90,7 @@ pub fn audit(building: [Load], limit: Int, seed: u64, report: Str) {
     at += 1
   }
 
-  expect audit.draws.size == minutes
+  expect audit.draws.size == hours * 60
   expect lines[end + 1..]
     == audit.peaks()
       + [""]
