@@ -45,8 +45,8 @@ None.
   file's order, before any reading at that time. A spell that the period's end cuts short has none.
 - Half of each profile's swing is shared by the whole building, and there's no pattern by time of day.
 - Of a load's cells, only its name exactly as typed and its rating affect its profile.
-- Power is exact to the watt, and so is what a load comes to owe in a minute. The rolling demand is
-  rounded up, and exactly at the limit isn't over. Each energy figure is rounded to the nearest
+- Power is exact to the watt. What a load comes to owe in a minute is rounded down, and the rolling
+  demand is rounded up. Exactly at the limit isn't over. Each energy figure is rounded to the nearest
   watt-hour by itself, and totals add up those figures.
 - A rating or a limit is above 0 and at most 1,000,000 kW, and a period is at most 1,000,000 hours.
 - The columns may come in any order, and the headings of those that are ignored may repeat. Only the

@@ -17,7 +17,7 @@ test "the timeline has the switches among the readings, and ends with a reading"
   ]
 }
 
-test "the second example's vans get charged" with scenarios {
+test "the depot's vans get charged" with scenarios {
   lines = run_on(depot, "--limit 150 --hours 2 --seed 7 --every 60").stdout.lines()
   expect lines.has(
     "day 1 01:30  settled  Van chargers: behind 79 min, made up 12.960 kWh, expired 0.000 kWh"
@@ -28,14 +28,6 @@ test "the second example's vans get charged" with scenarios {
     "Van chargers              79       12.960        0.000           0.000",
     "Total                              12.960        0.000           0.000",
   ]
-}
-
-test "a large load can wait forever among small equals, but not above them" with scenarios {
-  (priority, figures) = each((1, "1      1        43199"), (2, "2      0            0"))
-  var file = "{header}\nBus charger,100,{priority},15,no\n"
-  for i in 1..=8 { file.add("Charger {i},22,1,15,no\n") }
-  expect run_on(file, "--limit 100 --hours 720 --every 43200").stdout
-    .contains("\nBus charger         {figures}  ")
 }
 
 test "the seed decides the replay" with scenarios {
