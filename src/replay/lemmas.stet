@@ -42,6 +42,7 @@ proof fn windows_follow_history(replay: Replay, latest: Minute) {
   claim draws(longer) == draws(replay.history) + [latest.draw()]
   claim unlimited_draws(longer) == unlimited_draws(replay.history) + [latest.demands.sum()]
 
+  // The same reason serves for the window with the limiter and the one without.
   window_slides(draws(replay.history), replay.limiter.window.draws, latest.draw())
   window_slides(unlimited_draws(replay.history), replay.unlimited.draws, latest.demands.sum())
 }
